@@ -36,7 +36,7 @@ fn blend(from: F64, to: F64, share: Share) -> F64 {
   (from + share * (to - from)).clamp(min(from, to), max(from, to))
 }
 
-spec fn is_weighted_mean(mean: F64, a: F64, b: F64, share_of_b: F64) -> Bool {
+pub spec fn is_weighted_mean(mean: F64, a: F64, b: F64, share_of_b: F64) -> Bool {
   min(a, b) <= mean <= max(a, b)
     and (mean - ((1.0 - share_of_b) * a + share_of_b * b)).abs() <= 1e-9
 }

@@ -1,0 +1,105 @@
+// Finds the daily cycle that a stream settles into when the same day repeats.
+//
+// Nothing moves upstream, so each cell is settled in turn from the top, given the whole day of
+// water that reaches it. That's the cycle that stepping all the cells together would end up in, but
+// it takes about two days for each cell, however long water takes to travel the stream.
+import ./grid { Cell, Grid }
+import ./rates { Rates }
+import ./stream { Flow, Stream }
+import ./water { Share, Water, is_weighted_mean }
+import ./weather { Sky, Weather, seconds_per_day }
+
+// A cell has settled when a whole day changes it by no more than this, in °C and mg/L.
+const tolerance = 1e-7
+
+pub const max_years = 100
+
+// A cell whose water is so nearly still that it's changing after `max_years`.
+pub data Unsettled { cell: Cell }
+
+// A steady flow, and its water at the start of each step of the day.
+data Supply { flow: Flow, day: List<Water> }
+
+spec fn is_mixture(mixed: Water, a: Water, b: Water, share_of_b: F64) -> Bool {
+  is_weighted_mean(mixed.temperature, a.temperature, b.temperature, share_of_b)
+    and is_weighted_mean(mixed.oxygen, a.oxygen, b.oxygen, share_of_b)
+    and is_weighted_mean(mixed.waste, a.waste, b.waste, share_of_b)
+}
+
+fn Supply.joined(self, other: Supply) -> Supply {
+  require @day.size == other.day.size, other.flow > 0
+  claim result.flow == @flow + other.flow and result.day.size == @day.size
+  claim every i, mixed in result.day {
+    is_mixture(mixed, @day[i], other.day[i], F64(other.flow) / F64(result.flow))
+  }
+
+  flow: Flow = @flow + other.flow
+  share: Share = F64(other.flow) / F64(flow)
+  Supply { flow, day: List.filled_by(@day.size, i => @day[i].mixed_with(other.day[i], share)) }
+}
+
+fn add_supply(edit arriving: Map<Size, Supply>, cell: Size, take supply: Supply) {
+  arriving[cell] = if arriving.get(cell) is some(earlier) { earlier.joined(supply) } else { supply }
+}
+
+fn is_settled(before: Water, after: Water) -> Bool {
+  (after.temperature - before.temperature).abs() <= tolerance
+    and (after.oxygen - before.oxygen).abs() <= tolerance
+    and (after.waste - before.waste).abs() <= tolerance
+}
+
+// Returns a cell's water at the start of each step, or none if it doesn't settle in `max_days`.
+// Each step replaces the share `flushed` of the cell with incoming water.
+fn settle(
+  incoming: [Water],
+  flushed: Share,
+  rates: Rates,
+  skies: [Sky],
+  max_days: Int,
+) -> List<Water>? {
+  var day = copy incoming, now = incoming[0]
+  for _ in 0..max_days {
+    for i, sky in skies {
+      day[i] = now
+      now = now.mixed_with(incoming[i], flushed).after(rates.exchange(sky, now.temperature))
+    }
+
+    if is_settled(day[0], now) { return day }
+  }
+
+  none
+}
+
+// Returns what `summarize` makes of each cell's day, which is its water at the start of each step
+// from midnight on. `grid` has to be cut from `stream`.
+pub fn simulate_day<T: Owned>(
+  stream: Stream,
+  grid: Grid,
+  weather: Weather,
+  summarize: fn([Water]) -> T,
+  max_days: Int = max_years * 365,
+) -> List<T> {
+  require seconds_per_day % grid.step == 0
+
+  step = grid.step
+  skies = List.filled_by(seconds_per_day / step, i => weather.sky_at(i * step + step / 2))
+  var summaries = List<T>(), arriving = Map<Size, Supply>()
+  for at, cell in grid.cells {
+    for inflow in cell.inflows {
+      if inflow.flow == 0 { continue }
+      steady = Supply { flow: inflow.flow, day: List.filled(skies.size, inflow.water) }
+      add_supply(edit arriving, at, steady)
+    }
+
+    supply = arriving.swap_remove(at) else panic("a grid has no dry cell")
+    flushed: Share = F64(cell.flow * step) / F64(cell.volume)
+    rates = Rates(stream.reaches[cell.reach], cell.flow, step)
+    day = settle(supply.day, flushed, rates, skies, max_days) else fail Unsettled { cell }
+    summaries.push(summarize(day))
+    if cell.next is some(next) {
+      add_supply(edit arriving, next, Supply { flow: cell.flow, day })
+    }
+  }
+
+  summaries
+}
