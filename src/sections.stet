@@ -1,0 +1,96 @@
+// The syntax of a stream file: `[kind name]` headings, each followed by `key = value` lines.
+import unicode
+import ./weather { TimeOfDay }
+
+// Something that the file's author has to mend.
+pub data Mistake { line: Int?, message: Text }
+
+pub data Entry { line: Int, key: Text, value: Text }
+pub data Section { line: Int, kind: Text, name: Text, entries: List<Entry> = [] }
+
+pub fn Entry.mistake(self, message: Str) -> Mistake { Mistake { line: @line, message } }
+pub fn Section.mistake(self, message: Str) -> Mistake { Mistake { line: @line, message } }
+
+// A comment begins with a # that starts the line or stands alone, so "Outfall #2" is a name.
+fn without_comment(line: Str) -> Text {
+  if line.trim().starts_with("#") { return "" }
+  spaced = line.replace("\t", " ") + " "
+  unicode.trim(spaced.cut_text(" # ").0)
+}
+
+pub fn read_sections(text: Str) -> List<Section> {
+  var sections = List<Section>()
+  for index, written in text.trim_prefix("\u{feff}").lines() {
+    line = index + 1
+    content = without_comment(written)
+    if content.is_empty() { continue }
+    if content.chars.any(c => c.is_unsafe_to_print()) {
+      fail Mistake { line, message: "this line has a control character" }
+    }
+
+    if content.strip_prefix("[") is some(rest) {
+      heading = rest.strip_suffix("]") else fail Mistake { line, message: "a heading ends with ]" }
+      (kind, name) = heading.trim().cut(' ')
+      section = Section { line, kind, name: (name else "").trim() }
+      if section.name.has('=') { fail section.mistake("a name can't contain =") }
+      sections.push(section)
+      continue
+    }
+
+    (key, some(value)) = content.cut('=')
+      else fail Mistake { line, message: "expected a [heading] or key = value" }
+    entry = Entry { line, key: key.trim(), value: value.trim() }
+    edit section = sections.last() else fail entry.mistake("expected a [heading] first")
+    if section.find(entry.key) is some(first) {
+      fail entry.mistake("{entry.key} was already given on line {first.line}")
+    }
+
+    section.entries.push(entry)
+  }
+
+  sections
+}
+
+pub fn Section.find(self, key: Str) -> Entry? { @entries.first_where(entry => entry.key == key) }
+
+pub fn Section.need(self, key: Str) -> Entry {
+  @find(key) else fail @mistake("this [{@kind}] needs {key}")
+}
+
+pub fn Entry.unknown_key(self, kind: Str) -> Mistake { @mistake("[{kind}] has no key {@key}") }
+
+pub fn Entry.number(self, low: F64, high: F64) -> F64 {
+  claim if succeeds { low <= result <= high }
+
+  if @value.to_float() is some(number) and low <= number <= high { return number }
+  fail @mistake("{@key} must be a number from {low} to {high}")
+}
+
+pub fn Entry.whole_number(self, low: Int, high: Int) -> Int {
+  claim if succeeds { low <= result <= high }
+
+  if @value.to_int() is some(number) and low <= number <= high { return number }
+  fail @mistake("{@key} must be a whole number from {low} to {high}")
+}
+
+pub type Thousandths = Decimal(3)
+
+// Returns the exact count of thousandths, such as the millimetres in a number of metres.
+pub fn Entry.thousandths(self, low: Thousandths, high: Thousandths) -> Int {
+  if Thousandths.read(@value) is some(number) and low <= number <= high { return number.units }
+  range = "{low.text().without_trailing_zeros()} to {high.text().without_trailing_zeros()}"
+  fail @mistake("{@key} must be a number from {range}, with at most 3 decimal places")
+}
+
+pub fn Entry.time_of_day(self) -> TimeOfDay {
+  if @value.cut(':') is (hours, some(minutes))
+      and minutes.size == 2
+      and hours.parse_digits(10) is some(hour)
+      and hour < 24
+      and minutes.parse_digits(10) is some(minute)
+      and minute < 60 {
+    return hour * 3600 + minute * 60
+  }
+
+  fail @mistake("{@key} must be a time from 00:00 to 23:59")
+}

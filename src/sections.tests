@@ -1,0 +1,63 @@
+fn entry(value: Str) -> Entry { Entry { line: 1, key: "k", value } }
+
+test "headings, entries and comments, as Notepad saves them" {
+  text = "\u{feff}# About\r\n[day]\r\n\r\n[ inflow  Outfall #2 ] # new\r\n\tflow =\t3 # l/s\r\n"
+  expect read_sections(text) == [
+    Section { line: 2, kind: "day", name: "" },
+    Section {
+      line: 4,
+      kind: "inflow",
+      name: "Outfall #2",
+      entries: [Entry { line: 5, key: "flow", value: "3" }],
+    },
+  ]
+}
+
+test "a malformed line is named" {
+  (text, line, message) = each(
+    ("a = 1", 1, "expected a [heading] first"),
+    ("\n[day", 2, "a heading ends with ]"),
+    ("[day]\nsunrise 6:00", 2, "expected a [heading] or key = value"),
+    ("[day]\na = 1\na = 2", 3, "a was already given on line 2"),
+    ("[reach a=b]", 1, "a name can't contain ="),
+    ("[reach \u{1b}[2J]", 1, "this line has a control character"),
+  )
+
+  found = read_sections(text) catch e {
+    expect e == Mistake { line, message }
+    return
+  }
+
+  panic("accepted {found}")
+}
+
+test "numbers are held to their ranges" {
+  expect entry("2.5").number(0.0, 2.5) == 2.5
+  expect entry(each("2.6", "-1", "nan", "inf", "", "1,5", "2 m")).number(0.0, 2.5) fails Mistake {
+    message: "k must be a number from 0 to 2.5",
+    ..,
+  }
+
+  expect entry("10").whole_number(1, 10) == 10
+  expect entry(each("0", "11", "1.5", "99999999999999999999")).whole_number(1, 10) fails Mistake {
+    ..,
+  }
+
+  expect entry("0.35").thousandths(0.001, 100) == 350
+  expect entry(each("0", "100.001", "0.3505")).thousandths(0.001, 100) fails Mistake {
+    message: "k must be a number from 0.001 to 100, with at most 3 decimal places",
+    ..,
+  }
+}
+
+test "times are on the 24-hour clock" {
+  expect entry(each("6:05", "06:05")).time_of_day() == 21_900
+  expect entry("23:59").time_of_day() == 86_340
+  expect entry(each("24:00", "6:60", "6:5", "6", "-1:00", "8:30pm")).time_of_day() fails Mistake {
+    ..,
+  }
+}
+
+test "no text panics" (text: Text) {
+  _ = read_sections(text) catch _ {}
+}
