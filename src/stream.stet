@@ -1,5 +1,5 @@
 // A stream as the volunteers describe it.
-import ./water { Water }
+import ./water { Celsius, Oxygen, Waste, Water }
 
 // Sizes and flows are whole numbers, so that whether a step fits in a cell is decided exactly.
 pub type Metres = Int where 1 <= it <= 1_000_000
@@ -34,3 +34,40 @@ pub fn Reach.metres_per_second(self, flow: Flow) -> F64 { F64(flow) / F64(@width
 
 // The millilitres that a length of the reach holds.
 pub fn Reach.volume(self, length: Metres) -> Int { length * @width * @depth }
+
+// What can be set about a reach. Its length and its place can't, since they decide the cells.
+pub type ReachSetting =
+  | width(Millimetres)
+  | depth(Millimetres)
+  | shade(Percent)
+  | weeds(Percent)
+  | weed_photosynthesis(Rate)
+  | weed_respiration(Rate)
+  | bed_demand(Rate)
+  | decay(Rate)
+  | reaeration(Rate)
+
+pub fn Reach.set(edit self, setting: ReachSetting) {
+  match setting {
+    :width(width) => @width = width
+    :depth(depth) => @depth = depth
+    :shade(percent) => @shade = percent
+    :weeds(percent) => @weeds = percent
+    :weed_photosynthesis(rate) => @weed_photosynthesis = rate
+    :weed_respiration(rate) => @weed_respiration = rate
+    :bed_demand(rate) => @bed_demand = rate
+    :decay(rate) => @decay = rate
+    :reaeration(rate) => @reaeration = rate
+  }
+}
+
+pub type InflowSetting = flow(Flow) | temperature(Celsius) | oxygen(Oxygen) | waste(Waste)
+
+pub fn Inflow.set(edit self, setting: InflowSetting) {
+  match setting {
+    :flow(flow) => @flow = flow
+    :temperature(temperature) => @water.temperature = temperature
+    :oxygen(oxygen) => @water.oxygen = oxygen
+    :waste(waste) => @water.waste = waste
+  }
+}
