@@ -23,3 +23,23 @@ pub fn fork() -> Stream {
     inflows: [inflow(0, 100), inflow(1, 50), inflow(2, 10, at: 100)],
   }
 }
+
+// The first 15 lines of a file. The ditch's water takes 1,000 s to cross each 100 m.
+pub const ditch_file = """
+  [day]
+  sunrise = 06:00
+  sunset = 20:00
+  air_low_c = 15
+  air_high_c = 30
+  [inflow Spring]
+  reach = Ditch
+  flow_l_s = 100
+  temperature_c = 18
+  oxygen_mg_l = 9
+  waste_mg_l = 1
+  [reach Ditch]
+  length_m = 6000
+  width_m = 2
+  depth_m = 0.5
+
+  """

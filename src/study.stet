@@ -1,0 +1,66 @@
+// All that one file describes, and what comes of simulating it.
+import ./cycle { Unsettled, max_years, simulate_day }
+import ./grid { Cell, Grid, Refusal, cut }
+import ./lows { Level, Lows }
+import ./rates { Step }
+import ./sections { Mistake }
+import ./stream { Metres, Stream }
+import ./weather { Weather, seconds_per_hour }
+
+pub data Study {
+  weather: Weather,
+  stream: Stream,
+  limit: Level = 5000,  // Fish run short below this.
+  longest_cell: Metres = 100,
+  step: Step = 60,
+}
+
+// A stream's cells, and the lows of each.
+pub data Outcome { stream: Stream, cells: List<Cell>, lows: List<Lows> }
+
+// Simulates the study's stream, or a changed one.
+pub fn Study.run(self, stream: Stream) -> Outcome {
+  grid = Grid(cut(stream, @longest_cell), @step) catch refusal {
+    fail Mistake { line: none, message: @explain(stream, refusal) }
+  }
+
+  lows = simulate_day(stream, grid, @weather, day => Lows.of(day)) catch Unsettled { cell } {
+    message =
+      "{place_of(stream, cell)} is too still to settle into a daily cycle in {max_years} years"
+    fail Mistake { line: none, message }
+  }
+
+  Outcome { stream, cells: grid.cells, lows }
+}
+
+pub fn place_text(reach: Str, start: Int, end: Int) -> Text {
+  "{reach} {start.with_commas()}-{end.with_commas()} m"
+}
+
+fn place_of(stream: Stream, cell: Cell) -> Text {
+  place_text(stream.reaches[cell.reach].name, cell.start, cell.end())
+}
+
+fn Study.explain(self, stream: Stream, refusal: Refusal) -> Text {
+  match refusal {
+    :dry(cell) => "{place_of(stream, cell)} is dry, as no inflow or reach feeds it"
+    :step_too_long(cell) => {
+      advice = if longest_even_step(cell.longest_step()) is some(step) {
+        "Set step_s to {step} or less in [study]"
+      } else {
+        "Water crosses it in under a second, so it needs a larger cell_m or a longer reach"
+      }
+
+      "a step of {@step} s would carry water past the whole cell at {place_of(stream, cell)}. {advice}"
+    }
+  }
+}
+
+// The longest step of at most `seconds` that divides an hour.
+fn longest_even_step(seconds: Int) -> Step? {
+  for step in reverse 1..=min(seconds, seconds_per_hour) {
+    if seconds_per_hour % step == 0 { return step }
+  }
+
+  none
+}

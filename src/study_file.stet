@@ -1,0 +1,66 @@
+// Reads a whole file as a study.
+import ./sections { Mistake, Section, read_sections }
+import ./stream_file { read_stream }
+import ./study { Study }
+import ./weather { Weather, seconds_per_hour }
+
+// Returns the section of a kind that comes at most once, and has no name.
+fn find_single(sections: [Section], kind: Str) -> Section? {
+  found = sections.filter(section => section.kind == kind)
+  if found is [_, second, ..] { fail second.mistake("there can be only one [{kind}]") }
+  section = try found.first()
+  if not section.name.is_empty() { fail section.mistake("[{kind}] takes no name") }
+  section
+}
+
+fn read_weather(section: Section) -> Weather {
+  sunrise = section.need("sunrise").time_of_day()
+  sunset = section.need("sunset").time_of_day()
+  if sunset <= sunrise {
+    fail section.need("sunset").mistake("sunset must be after sunrise")
+  }
+
+  air_low = section.need("air_low_c").number(0.0, 50.0)
+  air_high = section.need("air_high_c").number(air_low, 50.0)
+  var weather = Weather { sunrise, sunset, air_low, air_high }
+  for entry in section.entries {
+    match entry.key {
+      "sunrise" | "sunset" | "air_low_c" | "air_high_c" => {}
+      "noon_sun_w_m2" => weather.noon_sun = entry.number(0.0, 1200.0)
+      "elevation_m" => weather.elevation = entry.number(-500.0, 6000.0)
+      else => fail entry.unknown_key("day")
+    }
+  }
+
+  weather
+}
+
+fn read_options(edit study: Study, section: Section) {
+  for entry in section.entries {
+    match entry.key {
+      "oxygen_limit_mg_l" => study.limit = entry.thousandths(0.001, 70)
+      "cell_m" => study.longest_cell = entry.whole_number(1, 1_000_000)
+      "step_s" => {
+        study.step = entry.whole_number(1, seconds_per_hour)
+        if seconds_per_hour % study.step != 0 {
+          fail entry.mistake("step_s must divide an hour evenly, as 30, 60 and 300 do")
+        }
+      }
+      else => fail entry.unknown_key("study")
+    }
+  }
+}
+
+pub fn read_study(text: Str) -> Study {
+  sections = read_sections(text)
+  for section in sections {
+    if section.kind is not "day" | "study" | "reach" | "inflow" {
+      fail section.mistake("a heading begins with day, study, reach or inflow")
+    }
+  }
+
+  day = find_single(sections, "day") else fail Mistake { line: none, message: "there is no [day]" }
+  var study = Study { weather: read_weather(day), stream: read_stream(sections) }
+  if find_single(sections, "study") is some(options) { read_options(edit study, options) }
+  study
+}
