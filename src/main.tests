@@ -1,0 +1,65 @@
+// These tests run the real main on a simulated machine.
+import server/scenarios { CommandResult, run_command, write_file }
+import ./samples { ditch_file }
+
+fn with_tool(scene: fn()) { scenarios.run(main, autostart: false, scene) }
+
+fn run_on(text: Str) -> CommandResult {
+  write_file("in", text)
+  run_command("in")
+}
+
+test "a weedy ditch fails only around dawn" with scenarios {
+  with_tool(() => {
+    expect run_on(ditch_file + "weeds_percent = 100") == CommandResult {
+      stdout: """
+        1,000 m of 6,000 m falls below 5 mg/L at some time of day.
+
+        Reach   Length  Failing  Lowest mg/L   Hour  Warmest °C
+        Ditch  6,000 m  1,000 m         4.71  06:00        27.5
+
+        Low-oxygen stretches by hour
+        Hour          Length  Lowest mg/L  Stretch
+        00:00-04:00                        none
+        04:00-05:00    200 m         4.95  Ditch 5,800-6,000 m
+        05:00-06:00  1,000 m         4.72  Ditch 5,000-6,000 m
+        06:00-07:00  1,000 m         4.71  Ditch 5,000-6,000 m
+        07:00-24:00                        none
+
+        """,
+    }
+  })
+}
+
+test "a healthy stream has no list of hours" with scenarios {
+  with_tool(() => {
+    expect run_on(ditch_file) == CommandResult {
+      stdout: """
+        None of the 6,000 m falls below 5 mg/L.
+
+        Reach   Length  Failing  Lowest mg/L   Hour  Warmest °C
+        Ditch  6,000 m      0 m         7.81  23:00        27.5
+
+        """,
+    }
+  })
+}
+
+test "a refusal prints no report, and has its own exit code" with scenarios {
+  with_tool(() => {
+    expect run_on(ditch_file + "shade_percent = 101") == CommandResult {
+      exit_code: 1,
+      stderr: "dawn: line 16: shade_percent must be a number from 0 to 100\n",
+    }
+
+    expect run_on(ditch_file + "[study]\nstep_s = 1200") == CommandResult {
+      exit_code: 1,
+      stderr: "dawn: a step of 1200 s would carry water past the whole cell at Ditch 0-100 m. "
+        + "Set step_s to 900 or less in [study]\n",
+    }
+
+    expect run_command("none")
+      == CommandResult { exit_code: 2, stderr: "dawn: \"none\": no such file or folder\n" }
+    expect run_command("").exit_code == 2
+  })
+}

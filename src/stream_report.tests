@@ -1,0 +1,43 @@
+import ./grid { cut }
+import ./lows { Lows }
+import ./samples { fork }
+
+// A cell at 9 mg/L, apart from one hour.
+fn dipping(hour: Hour, level: Level) -> Lows {
+  hourly = List<Level>.filled_by(24, each_hour => if each_hour == hour { level } else { 9000 })
+  Lows { daily: level, hourly, warmest: 20.0 }
+}
+
+test "stretches are listed by hour, and named by the reaches that they run through" {
+  fine = dipping(0, 9000)
+  lows: List<Lows> = [
+    // Left
+    dipping(5, 4999),
+    dipping(5, 5000),
+    dipping(5, 3000),
+    // Right
+    fine,
+    dipping(23, 0),
+    // Main
+    dipping(5, 4050),
+    fine,
+  ]
+
+  expect stream_report(Outcome { stream: fork(), cells: cut(fork(), 100), lows }, 5000) == """
+    367 m of 650 m falls below 5 mg/L at some time of day.
+
+    Reach  Length  Failing  Lowest mg/L   Hour  Warmest °C
+    Left    250 m    167 m         3.00  05:00        20.0
+    Right   200 m    100 m         0.00  23:00        20.0
+    Main    200 m    100 m         4.05  05:00        20.0
+
+    Low-oxygen stretches by hour
+    Hour         Length  Lowest mg/L  Stretch
+    00:00-05:00                       none
+    05:00-06:00    83 m         4.99  Left 0-83 m
+                  184 m         3.00  Left 166-250 m + Main 0-100 m
+    06:00-23:00                       none
+    23:00-24:00   100 m         0.00  Right 100-200 m
+
+    """
+}
