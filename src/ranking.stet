@@ -1,0 +1,102 @@
+// Judges plans by the daily low, and puts them in order.
+import ./grid { Cell }
+import ./lows { Level, Lows }
+
+pub type Money = Size
+
+// One project or two, and what they do to the stream.
+pub data Score {
+  name: Text,
+  cost: Money,
+  gained: Size,  // metres that failed, and now stay at or above the limit all day
+  lost: Size,    // metres that passed, and now fail
+  lowest: Level,
+}
+
+pub fn Score.rescued(self) -> Int { @gained - @lost }
+
+// Returns the metres of the cells that fail at some time in `failing`, and at no time in `passing`.
+pub fn metres_changed(cells: [Cell], failing: [Lows], passing: [Lows], limit: Level) -> Size {
+  require failing.size == cells.size, passing.size == cells.size
+  claim result == range_list(0, cells.size).sum(at => {
+    if failing[at].daily < limit <= passing[at].daily { cells[at].length } else { 0 }
+  })
+
+  // A stream whose every cell still has a bad moment has gained nothing.
+  claim if passing.all(lows => lows.daily < limit) { result == 0 }
+
+  var metres = 0
+  for at, cell in cells {
+    if failing[at].daily < limit and passing[at].daily >= limit { metres += cell.length }
+  }
+
+  metres
+}
+
+// Whether `a` rescues more than `b`, or as much for less.
+fn helps_more(a: Score, b: Score) -> Bool {
+  a.rescued() > b.rescued() or (a.rescued() == b.rescued() and a.cost < b.cost)
+}
+
+// The ratios are compared by cross-multiplying, which is exact, and puts a free project first. A
+// ratio says nothing about a project that rescues nothing, where a higher cost would only hide
+// harm.
+fn is_better_value(a: Score, b: Score) -> Bool {
+  if a.rescued() <= 0 or b.rescued() <= 0 { return helps_more(a, b) }
+  a_value = i128(a.rescued()) * i128(b.cost)
+  b_value = i128(b.rescued()) * i128(a.cost)
+  a_value > b_value or (a_value == b_value and helps_more(a, b))
+}
+
+// Returns the scores with the most rescued for the money first.
+pub fn by_value(scores: [Score]) -> List<Score> {
+  claim is_permutation(result, scores)
+  claim every i in 0..result.size {
+    every j in i + 1..result.size {
+      if result[j].rescued() > 0 {
+        result[i].rescued() > 0
+          and result[i].rescued() * result[j].cost >= result[j].rescued() * result[i].cost
+      }
+    }
+  }
+
+  var ranked = copy scores
+  ranked.sort_with(is_better_value)
+  ranked
+}
+
+// Returns the scores with the most rescued first, and the cheaper first where they tie.
+pub fn by_rescue(scores: [Score]) -> List<Score> {
+  scores.sorted_by(score => (-score.rescued(), score.cost))
+}
+
+pub fn is_affordable(cost: Money, budget: Money?) -> Bool {
+  if budget is some(most) { cost <= most } else { true }
+}
+
+spec fn is_worth_buying(score: Score, budget: Money?) -> Bool {
+  score.gained > score.lost and not (budget is some(most) and score.cost > most)
+}
+
+// Returns the affordable plan that rescues most, or none if no such plan rescues anything.
+pub fn best_buy(scores: [Score], budget: Money?) -> Score? {
+  claim (result is not none) == any score in scores { is_worth_buying(score, budget) }
+  claim if result is some(best) { scores.has(best) and is_worth_buying(best, budget) }
+  claim if result is some(best) {
+    every other in scores {
+      if is_worth_buying(other, budget) {
+        other.rescued() <= best.rescued()
+          and if other.rescued() == best.rescued() { best.cost <= other.cost }
+      }
+    }
+  }
+
+  var best: Score? = none
+  for score in scores {
+    if score.rescued() <= 0 or not is_affordable(score.cost, budget) { continue }
+    if best is some(leader) and not helps_more(score, leader) { continue }
+    best = score
+  }
+
+  best
+}

@@ -1,0 +1,56 @@
+import ./grid { cut }
+import ./samples { clean, fork }
+import ./water { Water }
+
+fn score(name: Str, rescued: Int, cost: Money) -> Score {
+  Score { name, cost, gained: max(rescued, 0), lost: max(-rescued, 0), lowest: 0 }
+}
+
+fn names(scores: [Score]) -> Text { scores.map(found => found.name).join(" ") }
+
+// The lows of seven cells that each have `dawn` mg/L at five, and `otherwise` for the rest.
+fn days(dawn: F64, otherwise: F64) -> List<Lows> {
+  day = List.filled_by(24, hour => Water {
+    ..clean,
+    oxygen: if hour == 5 { dawn } else { otherwise },
+  })
+
+  List.filled(7, Lows.of(day))
+}
+
+test "a good afternoon doesn't hide a bad dawn" {
+  cells = cut(fork(), 100)
+  expect metres_changed(cells, days(4.0, 4.0), days(4.9, 14.0), 5000) == 0
+  expect metres_changed(cells, days(4.0, 4.0), days(5.0, 5.0), 5000) == 650
+  expect metres_changed(cells, days(5.0, 5.0), days(9.0, 9.0), 5000) == 0
+}
+
+test "free comes first, a tie goes to the larger rescue, and harm comes last" {
+  scores = [
+    score("harmful", -900, 1_000_000),
+    score("idle", 0, 5),
+    score("small", 100, 1000),
+    score("large", 200, 2000),
+    score("thrifty", 50, 100),
+    score("free", 1, 0),
+    score("careless", -10, 0),
+    score("twin", 100, 1000),
+  ]
+
+  expect names(by_value(scores)) == "free thrifty large small twin idle careless harmful"
+  expect names(by_rescue(scores)) == "large small twin thrifty free idle careless harmful"
+  expect by_value([]) == []
+}
+
+test "the best buy is the largest rescue that the budget reaches" {
+  scores = [
+    score("dear", 900, 101),
+    score("padded", 500, 100),
+    score("lean", 500, 90),
+    score("idle", 0, 1),
+  ]
+  expect best_buy(scores, none)?.name == "dear"
+  expect best_buy(scores, 100)?.name == "lean"
+  expect best_buy(scores, 90)?.name == "lean"
+  expect best_buy(scores, 89) is none
+}
