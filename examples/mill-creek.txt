@@ -72,3 +72,26 @@ flow_l_s = 25
 temperature_c = 21
 oxygen_mg_l = 4
 waste_mg_l = 45
+
+# Trees shade the water, and in time the weeds thin out under them.
+[project Plant willows]
+cost = 24000
+Meadow: shade_percent = 65
+Meadow: weeds_percent = 35
+
+[project Cut weeds]
+cost = 6000
+Meadow: weeds_percent = 72
+
+[project Dairy lagoon]
+cost = 15000
+Dairy yard: waste_mg_l = 60
+
+[project Town riffles]
+cost = 9000
+Town: reaeration_per_day = 6
+
+[project Upgrade the works]
+cost = 250000
+Sewage works: waste_mg_l = 8
+Sewage works: oxygen_mg_l = 7

@@ -63,3 +63,43 @@ test "a refusal prints no report, and has its own exit code" with scenarios {
     expect run_command("").exit_code == 2
   })
 }
+
+test "--with shows the stream after the projects that it names" with scenarios {
+  with_tool(() => {
+    write_file(
+      "in",
+      ditch_file + """
+        weeds_percent = 100
+        [project Cut weeds]
+        cost = 100
+        Ditch: weeds_percent = 0
+        [project Trim weeds]
+        cost = 50
+        Ditch: weeds_percent = 50
+        [project Shade]
+        cost = 900
+        Ditch: shade_percent = 60
+        [project Flood]
+        cost = 900
+        Spring: flow_l_s = 2000
+        """,
+    )
+
+    both = run_command("in --with 'Cut weeds' --with Shade")
+    expect run_command("in --with Weir")
+      == CommandResult { exit_code: 1, stderr: "dawn: no project is named \"Weir\"\n" }
+    expect run_command("in --with 'Cut weeds' --with 'Trim weeds'") == CommandResult {
+      exit_code: 1,
+      stderr: "dawn: Cut weeds and Trim weeds both set Ditch: weeds_percent\n",
+    }
+
+    expect run_command("in --with Flood") == CommandResult {
+      exit_code: 1,
+      stderr: "dawn: with Flood, a step of 60 s would carry water past the whole cell at "
+        + "Ditch 0-100 m. Set step_s to 50 or less in [study]\n",
+    }
+
+    rewritten = run_on(ditch_file + "shade_percent = 60")
+    expect both == CommandResult { stdout: "With Cut weeds + Shade:\n" + rewritten.stdout }
+  })
+}

@@ -2,6 +2,7 @@
 import ./cycle { Unsettled, max_years, simulate_day }
 import ./grid { Cell, Grid, Refusal, cut }
 import ./lows { Level, Lows }
+import ./projects { Project, plan_name, stream_after }
 import ./rates { Step }
 import ./sections { Mistake }
 import ./stream { Metres, Stream }
@@ -13,24 +14,45 @@ pub data Study {
   limit: Level = 5000,  // Fish run short below this.
   longest_cell: Metres = 100,
   step: Step = 60,
+  projects: List<Project> = [],
 }
 
 // A stream's cells, and the lows of each.
 pub data Outcome { stream: Stream, cells: List<Cell>, lows: List<Lows> }
 
-// Simulates the study's stream, or a changed one.
-pub fn Study.run(self, stream: Stream) -> Outcome {
+// Simulates the stream as it would be after the projects in `plan`, of which there may be none.
+pub fn Study.run(self, plan: [Project]) -> Outcome {
+  stream = stream_after(@stream, plan)
+  context = if plan.is_empty() { "" } else { "with {plan_name(plan)}, " }
   grid = Grid(cut(stream, @longest_cell), @step) catch refusal {
-    fail Mistake { line: none, message: @explain(stream, refusal) }
+    fail Mistake { line: none, message: context + @explain(stream, refusal) }
   }
 
   lows = simulate_day(stream, grid, @weather, day => Lows.of(day)) catch Unsettled { cell } {
     message =
       "{place_of(stream, cell)} is too still to settle into a daily cycle in {max_years} years"
-    fail Mistake { line: none, message }
+    fail Mistake { line: none, message: context + message }
   }
 
   Outcome { stream, cells: grid.cells, lows }
+}
+
+// Returns the projects with these names, if they can all be done together.
+pub fn Study.plan_of(self, names: [Text]) -> List<Project> {
+  var plan = List<Project>()
+  for name in names {
+    project = @projects.first_where(project => project.name == name)
+      else fail Mistake { line: none, message: "no project is named \"{name}\"" }
+    for earlier in plan {
+      if earlier.clash_with(project) is some(label) {
+        fail Mistake { line: none, message: "{earlier.name} and {name} both set {label}" }
+      }
+    }
+
+    plan.push(project)
+  }
+
+  plan
 }
 
 pub fn place_text(reach: Str, start: Int, end: Int) -> Text {

@@ -1,6 +1,7 @@
 // Reads a whole file as a study.
+import ./projects { read_project }
 import ./sections { Mistake, Section, read_sections }
-import ./stream_file { read_stream }
+import ./stream_file { check_names, read_stream }
 import ./study { Study }
 import ./weather { Weather, seconds_per_hour }
 
@@ -54,13 +55,17 @@ fn read_options(edit study: Study, section: Section) {
 pub fn read_study(text: Str) -> Study {
   sections = read_sections(text)
   for section in sections {
-    if section.kind is not "day" | "study" | "reach" | "inflow" {
-      fail section.mistake("a heading begins with day, study, reach or inflow")
+    if section.kind is not "day" | "study" | "reach" | "inflow" | "project" {
+      fail section.mistake("a heading begins with day, study, reach, inflow or project")
     }
   }
 
   day = find_single(sections, "day") else fail Mistake { line: none, message: "there is no [day]" }
   var study = Study { weather: read_weather(day), stream: read_stream(sections) }
   if find_single(sections, "study") is some(options) { read_options(edit study, options) }
+
+  projects = sections.filter(section => section.kind == "project")
+  check_names(projects)
+  study.projects = projects.map(section => read_project(section, study.stream))
   study
 }

@@ -2,7 +2,7 @@ import ./samples { august, ditch_file }
 
 fn mistake_in(text: Str) -> Text {
   study = read_study(text) catch e { return "{e.line else 0}: {e.message}" }
-  _ = study.run(study.stream) catch e { return e.message }
+  _ = study.run([]) catch e { return e.message }
   "none"
 }
 

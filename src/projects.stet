@@ -1,0 +1,63 @@
+// Restoration projects, each of which sets some of a stream's values anew.
+import ./ranking { Money }
+import ./sections { Entry, Section }
+import ./stream { InflowSetting, ReachSetting, Stream }
+import ./stream_file { inflow_setting, reach_setting }
+
+pub type Change = reach(Size, ReachSetting) | inflow(Size, InflowSetting)
+
+// The changes are keyed by what they set, such as "Meadow: shade_percent".
+pub data Project { name: Text, cost: Money, changes: Map<Text, Change> }
+
+pub fn read_money(entry: Entry) -> Money { entry.whole_number(0, 1_000_000_000_000) }
+
+// `setting` has the key alone, without the name of the `target` that it's for.
+fn read_change(target: Str, setting: Entry, stream: Stream) -> Change {
+  refusal = setting.mistake("a project can't set {setting.key} for {target}")
+  if stream.reaches.find_where(reach => reach.name == target) is some(at) {
+    return :reach(at, reach_setting(setting) else fail refusal)
+  }
+
+  at = stream.inflows.find_where(inflow => inflow.name == target)
+    else fail setting.mistake("no reach or inflow is named \"{target}\"")
+  :inflow(at, inflow_setting(setting) else fail refusal)
+}
+
+pub fn read_project(section: Section, stream: Stream) -> Project {
+  var changes = Map<Text, Change>()
+  for entry in section.entries {
+    if entry.key == "cost" { continue }
+    (target, some(key)) = entry.key.cut_last(':')
+      else fail entry.mistake("expected cost, or a change such as Meadow: shade_percent = 70")
+    label = "{target.trim()}: {key.trim()}"
+    if changes.has(label) { fail entry.mistake("{label} was already given") }
+    changes[label] = read_change(target.trim(), Entry { ..entry, key: key.trim() }, stream)
+  }
+
+  if changes.is_empty() { fail section.mistake("this [project] changes nothing") }
+  Project { name: section.name, cost: read_money(section.need("cost")), changes }
+}
+
+// Returns something that both projects set, to different values, which makes them alternatives.
+pub fn Project.clash_with(self, other: Project) -> Text? {
+  for label, change in @changes {
+    if other.changes.get(label) is some(theirs) and theirs != change { return label }
+  }
+
+  none
+}
+
+pub fn stream_after(take stream: Stream, projects: [Project]) -> Stream {
+  for project in projects {
+    for _, change in project.changes {
+      match change {
+        :reach(at, setting) => stream.reaches[at].set(setting)
+        :inflow(at, setting) => stream.inflows[at].set(setting)
+      }
+    }
+  }
+
+  stream
+}
+
+pub fn plan_name(projects: [Project]) -> Text { projects.map(project => project.name).join(" + ") }

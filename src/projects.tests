@@ -1,0 +1,44 @@
+import ./samples { ditch_file }
+import ./study_file { read_study }
+
+fn project(changes: Str) -> Project {
+  read_study("{ditch_file}[project P]\ncost = 5\n{changes}").projects[0]
+}
+
+fn mistake_in(text: Str) -> Text {
+  _ = read_study(ditch_file + text) catch e { return "{e.line else 0}: {e.message}" }
+  "none"
+}
+
+test "projects leave the stream as if its file had their values" {
+  plan = [
+    project("Ditch: shade_percent = 70\nDitch:depth_m = 0.4"),
+    project("Spring : flow_l_s = 150"),
+  ]
+  rewritten = ditch_file.replace("= 0.5", "= 0.4").replace("= 100", "= 150") + "shade_percent = 70"
+  expect stream_after(read_study(ditch_file).stream, plan) == read_study(rewritten).stream
+}
+
+test "projects clash only if they set the same thing differently" {
+  willows = project("Ditch: shade_percent = 70")
+  expect willows.clash_with(project("Ditch : shade_percent = 40")) == "Ditch: shade_percent"
+  expect willows.clash_with(project("Ditch: shade_percent = 70.0")) is none
+  expect willows.clash_with(project("Ditch: weeds_percent = 40")) is none
+}
+
+test "a project that makes no sense is refused" {
+  expect mistake_in("[project P]\ncost = 5") == "16: this [project] changes nothing"
+  expect mistake_in("[project P]\nDitch: depth_m = 1") == "16: this [project] needs cost"
+  expect mistake_in("[project P]\ndepth_m = 1").starts_with("17: expected cost, or a change")
+  expect mistake_in("[project P]\nPond: depth_m = 1") == `17: no reach or inflow is named "Pond"`
+  expect mistake_in("[project P]\nDitch: length_m = 1")
+    == "17: a project can't set length_m for Ditch"
+  expect mistake_in("[project P]\nSpring: at_m = 1") == "17: a project can't set at_m for Spring"
+  expect mistake_in("[project P]\nDitch: shade_percent = 101")
+    == "17: shade_percent must be a number from 0 to 100"
+  expect mistake_in("[project P]\nDitch: depth_m = 1\nDitch:depth_m = 2")
+    == "18: Ditch: depth_m was already given"
+  expect mistake_in("[project P]\n[project P]") == "17: the name P was already used on line 16"
+  expect mistake_in("[project P]\nDitch: depth_m = 1\ncost = -1")
+    == "18: cost must be a whole number from 0 to 1000000000000"
+}
