@@ -3,6 +3,7 @@ import ./cycle { Unsettled, max_years, simulate_day }
 import ./grid { Cell, Grid, Refusal, cut }
 import ./lows { Level, Lows }
 import ./projects { Project, plan_name, stream_after }
+import ./ranking { Money }
 import ./rates { Step }
 import ./sections { Mistake }
 import ./stream { Metres, Stream }
@@ -14,11 +15,16 @@ pub data Study {
   limit: Level = 5000,  // Fish run short below this.
   longest_cell: Metres = 100,
   step: Step = 60,
+  budget: Money? = none,
   projects: List<Project> = [],
 }
 
 // A stream's cells, and the lows of each.
 pub data Outcome { stream: Stream, cells: List<Cell>, lows: List<Lows> }
+
+pub fn Outcome.lowest(self) -> Level {
+  @lows.map(lows => lows.daily).min() else panic("a stream has a cell")
+}
 
 // Simulates the stream as it would be after the projects in `plan`, of which there may be none.
 pub fn Study.run(self, plan: [Project]) -> Outcome {

@@ -1,5 +1,5 @@
 // Reads a whole file as a study.
-import ./projects { read_project }
+import ./projects { read_money, read_project }
 import ./sections { Mistake, Section, read_sections }
 import ./stream_file { check_names, read_stream }
 import ./study { Study }
@@ -40,6 +40,7 @@ fn read_options(edit study: Study, section: Section) {
   for entry in section.entries {
     match entry.key {
       "oxygen_limit_mg_l" => study.limit = entry.thousandths(0.001, 70)
+      "budget" => study.budget = read_money(entry)
       "cell_m" => study.longest_cell = entry.whole_number(1, 1_000_000)
       "step_s" => {
         study.step = entry.whole_number(1, seconds_per_hour)
