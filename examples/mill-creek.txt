@@ -9,6 +9,7 @@ elevation_m = 150
 
 [study]
 oxygen_limit_mg_l = 5
+budget = 40000
 
 [reach Woods]
 into = Meadow

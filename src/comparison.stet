@@ -37,10 +37,11 @@ pub fn compare(study: Study, today: Outcome) -> Comparison {
   for at, first in study.projects {
     for second in study.projects[at + 1..] {
       if not is_affordable(first.cost + second.cost, study.budget) { continue }
+      pair: List<Project> = [copy first, second]
       if why_not_both(study, first, second) is some(reason) {
-        clashes.push(Clash { name: plan_name([first, second]), reason })
+        clashes.push(Clash { name: plan_name(pair), reason })
       } else {
-        pairs.push([first, second])
+        pairs.push(pair)
       }
     }
   }

@@ -1,11 +1,13 @@
 import cli
 import io
+import ./comparison { compare }
+import ./project_report { project_report }
 import ./projects { plan_name }
 import ./sections { Mistake }
 import ./stream_report { stream_report }
 import ./study_file { read_study }
 
-// Finds where and when a stream runs short of oxygen.
+// Finds where and when a stream runs short of oxygen, and which projects help most.
 data Options {
   file: cli.File,        // the stream's description
   projects: List<Text>,  // show the stream as it would be after this project
@@ -16,8 +18,11 @@ Options is cli.Cli { file as "FILE", projects as "--with PROJECT" }
 fn report_on(text: Str, project_names: [Text]) -> Text {
   study = read_study(text)
   plan = study.plan_of(project_names)
-  heading = if plan.is_empty() { "" } else { "With {plan_name(plan)}:\n" }
-  heading + stream_report(study.run(plan), study.limit)
+  outcome = study.run(plan)
+  report = stream_report(outcome, study.limit)
+  if not plan.is_empty() { return "With {plan_name(plan)}:\n{report}" }
+  if study.projects.is_empty() { return report }
+  "{report}\n{project_report(compare(study, outcome), study.budget)}"
 }
 
 fn main() -> u8 {

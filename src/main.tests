@@ -103,3 +103,23 @@ test "--with shows the stream after the projects that it names" with scenarios {
     expect both == CommandResult { stdout: "With Cut weeds + Shade:\n" + rewritten.stdout }
   })
 }
+
+test "the ranking follows the hours" with scenarios {
+  with_tool(() => {
+    weedy = ditch_file + "weeds_percent = 100\n"
+    hours = run_on(weedy).stdout
+    result =
+      run_on(weedy + "[study]\nbudget = 300\n[project Cut]\ncost = 200\nDitch: weeds_percent = 0")
+    expect result == CommandResult {
+      stdout: hours + """
+
+        Projects, by stream rescued for the money (judged by the daily low)
+           Project  Cost  Rescued  m per 1,000  Lowest mg/L
+        1  Cut       200  1,000 m      5,000.0         7.81
+
+        Helps most within the budget of 300: Cut, which rescues 1,000 m for 200.
+
+        """,
+    }
+  })
+}

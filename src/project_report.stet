@@ -1,0 +1,73 @@
+// Says which projects are the best value, and what to buy.
+import unicode
+import ./comparison { Comparison }
+import ./ranking { Money, Score, best_buy, by_rescue, by_value, is_affordable }
+import ./stream_report { level_text, metres_text }
+
+// Pairs far outnumber projects, so only the best are listed.
+const pairs_shown = 5
+
+const alignments: List<unicode.Align> = [:right, :left, :right, :right, :right, :right]
+
+fn value_text(score: Score) -> Text {
+  if score.rescued() <= 0 { return "-" }
+  if score.cost == 0 { return "free" }
+  (F64(score.rescued()) * 1000.0 / F64(score.cost)).to_fixed(1).with_commas()
+}
+
+fn remarks(score: Score, budget: Money?) -> Text {
+  var parts = List<Text>()
+  if not is_affordable(score.cost, budget) { parts.push("over budget") }
+  if score.lost > 0 {
+    parts.push("makes {metres_text(score.lost)} fail that passes now")
+  }
+
+  parts.join("; ")
+}
+
+fn score_table(scores: [Score], budget: Money?) -> Text {
+  var rows: List<List<Text>> = [["", "Project", "Cost", "Rescued", "m per 1,000", "Lowest mg/L"]]
+  for at, score in scores {
+    var row: List<Text> = [
+      "{at + 1}",
+      score.name,
+      score.cost.with_commas(),
+      metres_text(score.rescued()),
+      value_text(score),
+      level_text(score.lowest),
+    ]
+
+    remark = remarks(score, budget)
+    if not remark.is_empty() { row.push(remark) }
+    rows.push(row)
+  }
+
+  unicode.format_table(rows, alignments)
+}
+
+fn verdict(comparison: Comparison, budget: Money?) -> Text {
+  within_budget = if budget is some(most) {
+    " within the budget of {most.with_commas()}"
+  } else {
+    ""
+  }
+
+  best = best_buy(comparison.singles + comparison.pairs, budget)
+    else return "No project or pair{within_budget} leaves less of the stream failing.\n"
+  "Helps most{within_budget}: {best.name}, "
+    + "which rescues {metres_text(best.rescued())} for {best.cost.with_commas()}.\n"
+}
+
+pub fn project_report(comparison: Comparison, budget: Money?) -> Text {
+  var report = "Projects, by stream rescued for the money (judged by the daily low)\n"
+  report += score_table(by_value(comparison.singles), budget)
+  if not comparison.pairs.is_empty() {
+    shown = min(pairs_shown, comparison.pairs.size)
+    report += "\nPairs, by stream rescued (best {shown} of {comparison.pairs.size} tried)\n"
+    report += score_table(by_rescue(comparison.pairs)[..shown], budget)
+  }
+
+  report += "\n"
+  for clash in comparison.clashes { report += "{clash.name} wasn't tried, as {clash.reason}.\n" }
+  report + verdict(comparison, budget)
+}

@@ -1,0 +1,51 @@
+import ./comparison { Clash }
+
+fn score(name: Str, cost: Money, gained: Size, lost: Size = 0) -> Score {
+  Score { name, cost, gained, lost, lowest: 4250 }
+}
+
+test "projects are ranked, and the best that the budget reaches is named" {
+  comparison = Comparison {
+    singles: [
+      score("Weir", 500, 100, 300),
+      score("Trees", 4000, 1500),
+      score("Works", 9000, 9900),
+      score("Rake", 0, 50),
+    ],
+    pairs: [score("Weir + Rake", 500, 150, 150), score("Trees + Rake", 4000, 1600)],
+    clashes: [Clash { name: "Weir + Trees", reason: "both set A: depth_m" }],
+  }
+
+  expect project_report(comparison, 5000) == """
+    Projects, by stream rescued for the money (judged by the daily low)
+       Project   Cost  Rescued  m per 1,000  Lowest mg/L
+    1  Rake         0     50 m         free         4.25
+    2  Works    9,000  9,900 m      1,100.0         4.25  over budget
+    3  Trees    4,000  1,500 m        375.0         4.25
+    4  Weir       500   -200 m            -         4.25  makes 300 m fail that passes now
+
+    Pairs, by stream rescued (best 2 of 2 tried)
+       Project        Cost  Rescued  m per 1,000  Lowest mg/L
+    1  Trees + Rake  4,000  1,600 m        400.0         4.25
+    2  Weir + Rake     500      0 m            -         4.25  makes 150 m fail that passes now
+
+    Weir + Trees wasn't tried, as both set A: depth_m.
+    Helps most within the budget of 5,000: Trees + Rake, which rescues 1,600 m for 4,000.
+
+    """
+  expect verdict(comparison, none) == "Helps most: Works, which rescues 9,900 m for 9,000.\n"
+}
+
+test "nothing is recommended when nothing affordable helps" {
+  singles: List<Score> = [score("Weir", 500, 100, 100), score("Works", 9000, 9900)]
+  expect verdict(Comparison { singles, pairs: [], clashes: [] }, 500)
+    == "No project or pair within the budget of 500 leaves less of the stream failing.\n"
+}
+
+test "only the best five pairs are listed" {
+  pairs = List.filled_by(7, i => score("pair{i}", 10, i))
+  report = project_report(Comparison { singles: [], pairs, clashes: [] }, none)
+  expect report.contains("best 5 of 7")
+    and report.contains("5  pair2")
+    and not report.contains("pair1")
+}
