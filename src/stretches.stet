@@ -46,6 +46,8 @@ fn stretch_ends(cells: [Cell], levels: [Level], limit: Level) -> List<Size?> {
 // Returns the stretches that are below `limit`, given a level for each cell, upstream ones first.
 pub fn failing_stretches(cells: [Cell], levels: [Level], limit: Level) -> List<Stretch> {
   var by_end = Map<Size, Stretch>()
+
+  // allow(slow-guard): checking the cells' order is one more pass, beside the two that follow.
   for at, end in stretch_ends(cells, levels, limit) {
     edit stretch =
       by_end.get_or_insert(end else continue, Stretch { parts: [], lowest: levels[at] })
