@@ -61,7 +61,7 @@ pub fn Water.after(self, exchange: Exchange) -> Water {
 
   // No more waste decays than there was oxygen for.
   claim @waste - result.waste
-    <= @oxygen + exchange.photosynthesis + exchange.aeration * exchange.saturation + 0.001
+    <= @oxygen + exchange.photosynthesis + exchange.aeration * exchange.saturation + 1e-8
 
   temperature = blend(@temperature, exchange.equilibrium, exchange.warming)
   supply = @oxygen + exchange.photosynthesis + exchange.aeration * exchange.saturation
