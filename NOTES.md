@@ -14,3 +14,16 @@
 4. Every failing cell is reported, no healthy cell is, and failing cells that touch are one stretch.
 5. Projects are judged by the daily low, so a good afternoon never hides a bad dawn.
 6. A project that rescues more for the money is never ranked below one that rescues less, and we're never told to buy what we can't afford.
+
+## Other rules that a user would notice
+- Oxygen is compared with the limit to the nearest 0.001 mg/L, and a cell that's exactly at the limit passes. It's printed rounded down.
+- A cell fails in an hour if it's below the limit at any step of that hour.
+- Oxygen above 70 mg/L bubbles off.
+- Of two projects with the same value for money, the larger rescue ranks first, and then the one that's first in the file. A free project that rescues anything comes before all that cost money.
+- Projects that rescue nothing come last, the least harmful first and then the cheapest. They're never recommended.
+- A project that's over budget is still ranked, and is marked.
+- Two projects aren't paired if they set the same key to different values, or would together leave a reach dry. The report says so. It lists only the five pairs that rescue most.
+- If the step is too long for any project or pair that's tried, or one project leaves a reach dry, the whole run is refused, and the message names it.
+- A cell that's too still to settle into a daily cycle in 100 simulated years is refused.
+- Names are matched exactly, and can't contain `=`. Reaches and inflows share one set of names.
+- An unknown or repeated key is refused. Only the first mistake in a file is reported.
