@@ -2,7 +2,6 @@
 import ./water { Celsius, Oxygen, Water }
 
 pub type Level = Int where 0 <= it <= 70_000  // µg/L of oxygen
-pub type Hour = Int where 0 <= it < 24
 
 pub data Lows {
   daily: Level,

@@ -1,6 +1,6 @@
 // Says where and when a stream runs short of oxygen.
 import unicode
-import ./lows { Hour, Level }
+import ./lows { Level }
 import ./sections { Thousandths }
 import ./stretches { Stretch, failing_stretches }
 import ./study { Outcome, place_text }

@@ -3,7 +3,7 @@ import ./lows { Lows }
 import ./samples { fork }
 
 // A cell at 9 mg/L, apart from one hour.
-fn dipping(hour: Hour, level: Level) -> Lows {
+fn dipping(hour: Int, level: Level) -> Lows {
   hourly = List<Level>.filled_by(24, each_hour => if each_hour == hour { level } else { 9000 })
   Lows { daily: level, hourly, warmest: 20.0 }
 }
