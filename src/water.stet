@@ -1,10 +1,6 @@
 // A parcel of water, and the two things that happen to it: it mixes with other water, and it
 // trades warmth and oxygen with its surroundings.
 
-// This makes each range below a proved fact, and not a test at run time. So oxygen is never
-// negative.
-must not panic
-
 // Even ice-cold water under pure oxygen sheds any more than this as bubbles.
 pub const max_oxygen = 70.0
 
@@ -43,6 +39,7 @@ pub spec fn is_weighted_mean(mean: F64, a: F64, b: F64, share_of_b: F64) -> Bool
 
 // Returns a mixture in which `other` makes up `share` of the whole.
 pub fn Water.mixed_with(self, other: Water, share: Share) -> Water {
+  claim never panics
   claim is_weighted_mean(result.temperature, @temperature, other.temperature, share)
   claim is_weighted_mean(result.oxygen, @oxygen, other.oxygen, share)
   claim is_weighted_mean(result.waste, @waste, other.waste, share)
@@ -57,6 +54,8 @@ pub fn Water.mixed_with(self, other: Water, share: Share) -> Water {
 // Returns the water one step later. Reaeration is worked out from the oxygen at the end of the
 // step (implicit Euler), so it can't overshoot saturation however long the step is.
 pub fn Water.after(self, exchange: Exchange) -> Water {
+  // No range above is ever broken, so oxygen never goes negative.
+  claim never panics
   claim result.waste <= @waste
 
   // No more waste decays than there was oxygen for.
