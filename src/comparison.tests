@@ -1,24 +1,5 @@
-import ./samples { ditch_file }
+import ./samples { drained_file }
 import ./study_file { read_study }
-
-// Nothing adds or takes oxygen in this ditch, so the results can be worked out by hand. The drain
-// takes its last 2,000 m to (9 + 0) / 2 = 4.5 mg/L.
-const drained = ditch_file + """
-  bed_demand_g_m2_day = 0
-  decay_per_day = 0
-  reaeration_per_day = 0
-  [inflow Drain]
-  reach = Ditch
-  at_m = 4000
-  flow_l_s = 100
-  temperature_c = 18
-  oxygen_mg_l = 0
-  waste_mg_l = 0
-  [study]
-  cell_m = 500
-  step_s = 600
-
-  """
 
 fn project(name: Str, cost: Int, change: Str) -> Text {
   "[project {name}]\ncost = {cost}\n{change}\n"
@@ -35,7 +16,7 @@ fn score(name: Str, cost: Int, gained: Int, lost: Int, lowest: Int) -> Score {
 
 test "two projects can rescue together what neither does alone" {
   found = compared(
-    drained
+    drained_file
       + project("A", 10, "Drain: oxygen_mg_l = 0.6")
       + project("B", 20, "Spring: oxygen_mg_l = 9.4")
   )
@@ -45,34 +26,37 @@ test "two projects can rescue together what neither does alone" {
 
 test "water that both projects rescue is counted once" {
   found = compared(
-    drained + project("A", 10, "Drain: oxygen_mg_l = 3") + project("B", 20, "Drain: flow_l_s = 50")
+    drained_file
+      + project("A", 10, "Drain: oxygen_mg_l = 3")
+      + project("B", 20, "Drain: flow_l_s = 50")
   )
   expect found.singles == [score("A", 10, 2000, 0, 6000), score("B", 20, 2000, 0, 6000)]
   expect found.pairs == [score("A + B", 30, 2000, 0, 7000)]
 }
 
 test "water that a project spoils counts against it" {
-  found = compared(drained + project("A", 10, "Drain: oxygen_mg_l = 9\nSpring: oxygen_mg_l = 4"))
+  found =
+    compared(drained_file + project("A", 10, "Drain: oxygen_mg_l = 9\nSpring: oxygen_mg_l = 4"))
   expect found.singles == [score("A", 10, 2000, 4000, 4000)]
 }
 
 test "weeds that lift every cell over the limit in the afternoon rescue nothing" {
   weeds = "Ditch: weeds_percent = 20"
-  study = read_study(drained + project("A", 10, weeds))
+  study = read_study(drained_file + project("A", 10, weeds))
   expect study.run(study.projects).lows.all(lows => lows.hourly[15] >= study.limit)
   expect compare(study, study.run([])).singles[0].gained == 0
 }
 
 test "a pair is tried only if the budget covers it" {
   projects = project("A", 10, "Drain: oxygen_mg_l = 3") + project("B", 20, "Drain: flow_l_s = 50")
-  expect compared("{drained}budget = 30\n{projects}").pairs.size == 1
-  expect compared("{drained}budget = 29\n{projects}").pairs == []
-  expect compared("{drained}budget = 0\n{projects}").singles.size == 2
+  expect compared("{drained_file}budget = 30\n{projects}").pairs.size == 1
+  expect compared("{drained_file}budget = 29\n{projects}").pairs == []
+  expect compared("{drained_file}budget = 0\n{projects}").singles.size == 2
 }
 
 test "alternatives, and projects that would dry the stream, aren't paired" {
   found = compared(
-    drained.replace("at_m = 4000", "at_m = 0")
+    drained_file.replace("at_m = 4000", "at_m = 0")
       + project("A", 1, "Drain: flow_l_s = 0")
       + project("B", 1, "Drain: flow_l_s = 50")
       + project("C", 1, "Spring: flow_l_s = 0")
@@ -86,8 +70,9 @@ test "alternatives, and projects that would dry the stream, aren't paired" {
 }
 
 test "a step that's too long only for a pair is refused too" {
-  text =
-    drained + project("A", 1, "Drain: flow_l_s = 500") + project("B", 1, "Spring: flow_l_s = 500")
+  text = drained_file
+    + project("A", 1, "Drain: flow_l_s = 500")
+    + project("B", 1, "Spring: flow_l_s = 500")
   _ = compared(text) catch e {
     expect e.message.starts_with("with A + B, a step of 600 s would carry water past")
     return

@@ -1,6 +1,6 @@
 // These tests run the real main on a simulated machine.
 import server/scenarios { CommandResult, run_command, write_file }
-import ./samples { ditch_file }
+import ./samples { ditch_file, drained_file }
 
 fn with_tool(scene: fn()) { scenarios.run(main, autostart: false, scene) }
 
@@ -121,5 +121,52 @@ test "the ranking follows the hours" with scenarios {
 
         """,
     }
+  })
+}
+
+// The drain takes the ditch's last 2,000 m to 4.5 mg/L. Each project lifts that to the level in its
+// name, but Swap also takes the first 4,000 m from 9 mg/L down to 6.
+fn report_at_limit(limit: Str) -> Text {
+  run_on(
+    drained_file + """
+      oxygen_limit_mg_l = {limit}
+      budget = 30
+      [project To 6]
+      cost = 20
+      Drain: oxygen_mg_l = 3
+      [project To 8]
+      cost = 30
+      Drain: oxygen_mg_l = 7
+      [project Swap to 7]
+      cost = 25
+      Spring: oxygen_mg_l = 6
+      Drain: oxygen_mg_l = 8
+      """
+  ).stdout
+}
+
+test "the file's limit decides what fails, and what's rescued or lost" with scenarios {
+  with_tool(() => {
+    expect report_at_limit("6.5").ends_with("""
+
+      Projects, by stream rescued for the money (judged by the daily low)
+         Project    Cost   Rescued  m per 1,000  Lowest mg/L
+      1  To 8         30   2,000 m     66,666.7         8.00
+      2  To 6         20       0 m            -         6.00
+      3  Swap to 7    25  -2,000 m            -         6.00  makes 4,000 m fail that passes now
+
+      Helps most within the budget of 30: To 8, which rescues 2,000 m for 30.
+
+      """)
+    expect report_at_limit("6").ends_with(": To 6, which rescues 2,000 m for 20.\n")
+
+    lenient = report_at_limit("4.5")
+    expect lenient.starts_with("None of the 6,000 m falls below 4.5 mg/L.\n")
+    expect lenient.ends_with("leaves less of the stream failing.\n")
+
+    strict = report_at_limit("9.001")
+    expect strict.starts_with("6,000 m of 6,000 m falls below 9.001 mg/L at some time of day.\n")
+    expect strict.contains("\nDitch  6,000 m  6,000 m         4.50  00:00")
+    expect strict.count("6,000 m         4.50  Ditch 0-6,000 m\n") == 24
   })
 }

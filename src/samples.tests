@@ -43,3 +43,22 @@ pub const ditch_file = """
   depth_m = 0.5
 
   """
+
+// Nothing adds or takes oxygen in this ditch, so the results can be worked out by hand. The drain
+// takes its last 2,000 m to (9 + 0) / 2 = 4.5 mg/L. The file ends inside its [study].
+pub const drained_file = ditch_file + """
+  bed_demand_g_m2_day = 0
+  decay_per_day = 0
+  reaeration_per_day = 0
+  [inflow Drain]
+  reach = Ditch
+  at_m = 4000
+  flow_l_s = 100
+  temperature_c = 18
+  oxygen_mg_l = 0
+  waste_mg_l = 0
+  [study]
+  cell_m = 500
+  step_s = 600
+
+  """
