@@ -170,3 +170,92 @@ test "the file's limit decides what fails, and what's rescued or lost" with scen
     expect strict.count("6,000 m         4.50  Ditch 0-6,000 m\n") == 24
   })
 }
+
+// Four inflows feed a ditch in which only mixing changes the oxygen. Each doubles the flow, so the
+// level below it is the plain mean of its own and the level above.
+const inflow_names: List<Text> = ["Spring", "Drain1", "Drain2", "Drain3"]
+const metres_below = [1000, 2000, 2500, 500]
+const oxygen_today = [9, 3, 2, 3]
+
+type Milligrams = Int where 1 <= it <= 9
+type Price = Int where 0 <= it <= 9
+type Source = Int where 0 <= it < 4
+data Offer { source: Source, oxygen: Milligrams, cost: Price }
+
+fn offers_file(offers: [Offer], limit: Milligrams, budget: Price?) -> Text {
+  var text = ditch_file + "bed_demand_g_m2_day = 0\ndecay_per_day = 0\nreaeration_per_day = 0\n"
+  for at in 1..4 {
+    text += "[inflow Drain{at}]\nreach = Ditch\nat_m = {metres_below[..at].sum()}\n"
+      + "flow_l_s = {50 << at}\ntemperature_c = 18\noxygen_mg_l = {oxygen_today[at]}\n"
+      + "waste_mg_l = 0\n"
+  }
+
+  text += "[study]\ncell_m = 500\nstep_s = 600\noxygen_limit_mg_l = {limit}\n"
+  if budget is some(most) { text += "budget = {most}\n" }
+  for at, offer in offers {
+    text += "[project P{at}]\ncost = {offer.cost}\n"
+      + "{inflow_names[offer.source]}: oxygen_mg_l = {offer.oxygen}\n"
+  }
+
+  text
+}
+
+fn metres_failing(plan: [Offer], limit: Milligrams) -> Int {
+  var level = 0, failing = 0
+  for at, metres in metres_below {
+    entering = 1000 * (plan.first_where(offer => offer.source == at)?.oxygen else oxygen_today[at])
+    level = if at == 0 { entering } else { (level + entering) / 2 }
+    if level < 1000 * limit { failing += metres }
+  }
+
+  failing
+}
+
+// Tries every plan by hand, and expects the report to end by naming one of the best.
+fn expect_best_plan(offers: [Offer], limit: Milligrams, budget: Price?) {
+  var plans = List<(Int, Int, Text)>()
+  for i, first in offers {
+    for j in i..offers.size {
+      if first.source == offers[j].source and first.oxygen != offers[j].oxygen { continue }
+      plan: List<Offer> = if i == j { [first] } else { [first, offers[j]] }
+      rescued = metres_failing([], limit) - metres_failing(plan, limit)
+      cost = plan.sum(offer => offer.cost)
+      if rescued <= 0 or (budget is some(most) and cost > most) { continue }
+      plans.push((rescued, cost, if i == j { "P{i}" } else { "P{i} + P{j}" }))
+    }
+  }
+
+  report = report_on(offers_file(offers, limit, budget), [])
+  for at, _ in offers { expect report.contains("  P{at}  ") }
+  (most, least, _) = plans.min_by(((rescued, cost, _)) => (-rescued, cost)) else {
+    expect report.ends_with("leaves less of the stream failing.\n")
+    return
+  }
+
+  expect plans.any(
+    ((rescued, cost, name)) => rescued == most
+      and cost == least
+      and report.ends_with(": {name}, which rescues {most.with_commas()} m for {least}.\n")
+  )
+}
+
+test "the pick is the best of every project and pair" (
+  offers: [Offer; 6],
+  limit: Milligrams,
+  budget: Price?,
+) {
+  expect_best_plan(offers, limit, budget)
+}
+
+// The rest change nothing, and neither of the two rescues all 3,000 m alone.
+test "the best pair is picked wherever its projects are in the file" {
+  first = each(0..7)
+  var offers = List.filled(7, Offer { source: 0, oxygen: 9, cost: 1 })
+  offers[first] = Offer { source: 2, oxygen: 4, cost: 4 }
+  for second in first + 1..7 {
+    var both = copy offers
+    both[second] = Offer { source: 3, oxygen: 5, cost: 5 }
+    expect report_on(offers_file(both, 5, 9), [])
+      .ends_with(": P{first} + P{second}, which rescues 3,000 m for 9.\n")
+  }
+}
