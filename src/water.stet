@@ -62,6 +62,21 @@ pub fn Water.after(self, exchange: Exchange) -> Water {
   claim @waste - result.waste
     <= @oxygen + exchange.photosynthesis + exchange.aeration * exchange.saturation + 1e-8
 
+  // Nor does it decay on oxygen that respiration used. Short of that, it decays at its full rate.
+  spec available = @oxygen + exchange.photosynthesis + exchange.aeration * exchange.saturation
+  spec spare = max(available - exchange.respiration, 0.0)
+  spec rounding = 1e-8 + 1e-14 * available
+  spec used = @waste - result.waste
+  claim (used - min(@waste * exchange.decay, spare)).abs() <= rounding
+
+  // The oxygen that the waste used is gone, and no other is lost unless it bubbles off. The air
+  // brings less than it could to water that ends the step with some.
+  spec not_brought = exchange.aeration * result.oxygen
+  claim result.oxygen + not_brought <= spare - used + rounding
+  claim result.oxygen + not_brought >= spare - used - rounding or result.oxygen == max_oxygen
+
+  claim is_weighted_mean(result.temperature, @temperature, exchange.equilibrium, exchange.warming)
+
   temperature = blend(@temperature, exchange.equilibrium, exchange.warming)
   supply = @oxygen + exchange.photosynthesis + exchange.aeration * exchange.saturation
   decaying = @waste * exchange.decay
