@@ -23,6 +23,11 @@ fn lowest_level(steps: [Water]) -> Level {
   steps.map(water => level_of(water.oxygen)).min() else panic("there is a step")
 }
 
+spec fn is_lowest(level: Int, steps: [Water]) -> Bool {
+  (every water in steps { level <= level_of(water.oxygen) })
+    and any water in steps { level == level_of(water.oxygen) }
+}
+
 // `day` has the water at each step from midnight. Every step counts, so a dip between two strokes
 // of the clock isn't missed.
 pub fn Lows.of(day: [Water]) -> Lows {
@@ -30,9 +35,30 @@ pub fn Lows.of(day: [Water]) -> Lows {
   claim every water in day { result.daily <= level_of(water.oxygen) }
   claim any water in day { result.daily == level_of(water.oxygen) }
 
+  // Each hour's low is the lowest of that hour's own steps.
+  claim result.hourly.size == 24
+  claim every hour, low in result.hourly {
+    is_lowest(low, day[hour * (day.size / 24)..(hour + 1) * (day.size / 24)])
+  }
+
+  // So a cell fails for the day exactly when it fails in some hour.
+  claim result.hourly.has(result.daily)
+  claim every low in result.hourly { result.daily <= low }
+
+  claim every water in day { water.temperature <= result.warmest }
+  claim any water in day { water.temperature == result.warmest }
+
+  per_hour = day.size / 24
+  hourly = List.filled_by(24, hour => lowest_level(day[hour * per_hour..(hour + 1) * per_hour]))
+  prove every i, water in day { hourly[i / per_hour] <= level_of(water.oxygen) } by {
+    spec hour = i / per_hour
+    prove 0 <= hour < 24 and hour * per_hour <= i < (hour + 1) * per_hour
+    prove identical(day[hour * per_hour..(hour + 1) * per_hour][i - hour * per_hour], water)
+  }
+
   Lows {
     daily: lowest_level(day),
-    hourly: day.chunks(day.size / 24).map(hour => lowest_level(hour)),
+    hourly,
     warmest: day.max_by(water => water.temperature)?.temperature else panic("there is a step"),
   }
 }
