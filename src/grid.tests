@@ -47,3 +47,17 @@ test "a reach with no water at its top is refused" {
   stream = Stream { ..fork(), inflows: [inflow(0, 100), inflow(1, 50, at: 150)] }
   expect Grid(cut(stream, 100), 60) fails :dry(Cell { reach: 1, start: 0, .. })
 }
+
+test "cells of each shape hold their own volume, and every pipe into one cell counts" {
+  pool = Reach { ..channel("Pool", 150), width: 7000, depth: 1200 }
+  inflows = [inflow(0, 100), inflow(1, 1), inflow(1, 2, at: 30), inflow(1, 4, at: 74)]
+  cells = cut(Stream { reaches: [channel("Brook", 40, 1), pool], inflows }, 100)
+  expect cells.map(cell => (cell.volume / 1_000_000, cell.flow / 1000))
+    == [(40, 100), (630, 107), (630, 107)]
+}
+
+test "a stream is well formed only if its reaches and inflows are in place" {
+  expect fork().is_well_formed()
+  expect not Stream { reaches: [channel("a", 9, each(0, 1))], inflows: [] }.is_well_formed()
+  expect not Stream { ..fork(), inflows: [each(inflow(3, 1), inflow(1, 1, 200))] }.is_well_formed()
+}

@@ -27,8 +27,16 @@ pub data Reach {
 // A headwater, a spring, a ditch or a pipe. `at` is in metres from the top of its reach.
 pub data Inflow { name: Text, reach: Size, at: Size = 0, flow: Flow, water: Water }
 
-// Each reach comes before the one that it flows into.
 pub data Stream { reaches: List<Reach>, inflows: List<Inflow> }
+
+// Each reach comes before the one that it flows into, and each inflow enters somewhere on a reach.
+pub fn Stream.is_well_formed(self) -> Bool {
+  for at, reach in @reaches {
+    if reach.into is some(into) and not (at < into < @reaches.size) { return false }
+  }
+
+  @inflows.all(inflow => inflow.reach < @reaches.size and inflow.at < @reaches[inflow.reach].length)
+}
 
 pub fn Reach.metres_per_second(self, flow: Flow) -> F64 { F64(flow) / F64(@width * @depth) }
 
