@@ -80,6 +80,7 @@ pub fn simulate_day<T: Owned>(
   max_days: Int = max_years * 365,
 ) -> List<T> {
   require seconds_per_day % grid.step == 0
+  claim if succeeds { result.size == grid.cells.size }
 
   step = grid.step
   skies = List.filled_by(seconds_per_day / step, i => weather.sky_at(i * step + step / 2))

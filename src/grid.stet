@@ -136,6 +136,20 @@ pub fn Grid.new(take cells: List<Cell>, step: Step) -> Grid {
   claim fails == any cell in old cells { cell.flow == 0 or cell.flow * step > cell.volume }
   claim if succeeds { result.step == step and identical(result.cells, old cells) }
 
+  // The cell that's blamed is at fault, and a step that's short enough for it suits them all.
+  claim if fails :dry(blamed) {
+    blamed.flow == 0 and any cell in old cells { identical(cell, blamed) }
+  }
+
+  claim if fails :step_too_long(blamed) {
+    blamed.flow > 0
+      and blamed.flow * step > blamed.volume
+      and (any cell in old cells { identical(cell, blamed) })
+      and every cell in old cells {
+        cell.flow > 0 and blamed.longest_step() <= cell.longest_step()
+      }
+  }
+
   if cells.first_where(cell => cell.flow == 0) is some(cell) { fail Refusal.dry(cell) }
   if cells.min_by(cell => cell.longest_step()) is some(quickest)
       and quickest.longest_step() < step {
@@ -148,6 +162,7 @@ pub fn Grid.new(take cells: List<Cell>, step: Step) -> Grid {
 // The whole seconds that water takes to cross the cell.
 pub fn Cell.longest_step(self) -> Int {
   require @flow > 0
+  claim if @volume >= 0 { @flow * result <= @volume < @flow * (result + 1) }
 
   @volume / @flow
 }

@@ -28,6 +28,14 @@ pub fn Outcome.lowest(self) -> Level {
 
 // Simulates the stream as it would be after the projects in `plan`, of which there may be none.
 pub fn Study.run(self, plan: [Project]) -> Outcome {
+  // What's simulated is the stream after the plan, and only with a step that fits every cell.
+  claim if succeeds {
+    identical(result.stream, stream_after(@stream, plan))
+      and identical(result.cells, cut(result.stream, @longest_cell))
+      and result.lows.size == result.cells.size
+      and every cell in result.cells { 0 < cell.flow and cell.flow * @step <= cell.volume }
+  }
+
   stream = stream_after(@stream, plan)
   context = if plan.is_empty() { "" } else { "with {plan_name(plan)}, " }
   grid = Grid(cut(stream, @longest_cell), @step) catch refusal {
@@ -86,6 +94,15 @@ fn Study.explain(self, stream: Stream, refusal: Refusal) -> Text {
 
 // The longest step of at most `seconds` that divides an hour.
 fn longest_even_step(seconds: Int) -> Step? {
+  claim (result is none) == (seconds < 1)
+  claim if result is some(step) {
+    step <= seconds
+      and seconds_per_hour % step == 0
+      and every longer in step + 1..=min(seconds, seconds_per_hour) {
+        seconds_per_hour % longer != 0
+      }
+  }
+
   for step in reverse 1..=min(seconds, seconds_per_hour) {
     if seconds_per_hour % step == 0 { return step }
   }
