@@ -34,6 +34,16 @@ spec fn is_followed(cells: [Cell], at: Int, reaches: [Reach]) -> Bool {
     }
 }
 
+// No two cells share any of the stream.
+pub spec fn are_apart(cells: [Cell]) -> Bool {
+  every j, below in cells {
+    every i in 0..j {
+      cells[i].reach < below.reach
+        or (cells[i].reach == below.reach and cells[i].end() <= below.start)
+    }
+  }
+}
+
 // A cell flows into the one below it, or from the foot of its reach into the top of another.
 pub spec fn is_linked(cells: [Cell], at: Int, reaches: [Reach]) -> Bool {
   cell = cells.get(at) else return false
@@ -72,7 +82,7 @@ pub spec fn flows_add_up(cells: [Cell]) -> Bool {
 pub fn cut(stream: Stream, longest: Metres) -> List<Cell> {
   require stream.is_well_formed()
   claim are_even_cuts(result, stream.reaches, longest)
-  claim cover(result, stream.reaches)
+  claim cover(result, stream.reaches) and are_apart(result)
   claim every at in 0..result.size { is_linked(result, at, stream.reaches) }
   claim every cell in result { cell.length <= longest and is_filled(cell, stream) }
   claim flows_add_up(result)
@@ -121,6 +131,7 @@ pub fn cut(stream: Stream, longest: Metres) -> List<Cell> {
   }
 
   proof even_cuts_cover(cells, stream, longest)
+  proof covering_cells_are_apart(cells, stream.reaches, cells.size)
   cells
 }
 

@@ -1,5 +1,6 @@
 // Says where and when a stream runs short of oxygen.
 import unicode
+import ./grid { are_apart }
 import ./lows { Level }
 import ./sections { Thousandths }
 import ./stretches { Stretch, failing_stretches }
@@ -51,6 +52,8 @@ fn reach_table(outcome: Outcome, limit: Level) -> Text {
 
 // Hours in a row that have no failing stretch share a line.
 fn hour_table(outcome: Outcome, limit: Level) -> Text {
+  proved require are_apart(outcome.cells)
+
   by_hour = List.filled_by(24, hour => {
     failing_stretches(outcome.cells, outcome.lows.map(low => low.hourly[hour]), limit)
   })
@@ -72,6 +75,8 @@ fn hour_table(outcome: Outcome, limit: Level) -> Text {
 }
 
 pub fn stream_report(outcome: Outcome, limit: Level) -> Text {
+  proved require are_apart(outcome.cells)
+
   limit_text = "{Thousandths.units(limit).text().without_trailing_zeros()} mg/L"
   failing = failing_stretches(outcome.cells, outcome.lows.map(low => low.daily), limit)
   whole = metres_text(outcome.cells.sum(cell => cell.length))

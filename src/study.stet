@@ -1,6 +1,6 @@
 // All that one file describes, and what comes of simulating it.
 import ./cycle { Unsettled, max_years, simulate_day }
-import ./grid { Cell, Grid, Refusal, cut }
+import ./grid { Cell, Grid, Refusal, are_apart, cut }
 import ./lows { Level, Lows }
 import ./projects { Project, plan_name, stream_after }
 import ./ranking { Money }
@@ -32,6 +32,7 @@ pub fn Study.run(self, plan: [Project]) -> Outcome {
   claim if succeeds {
     identical(result.stream, stream_after(@stream, plan))
       and identical(result.cells, cut(result.stream, @longest_cell))
+      and are_apart(result.cells)
       and result.lows.size == result.cells.size
       and every cell in result.cells { 0 < cell.flow and cell.flow * @step <= cell.volume }
   }

@@ -110,3 +110,13 @@ proof fn cell_fits(cells: [Cell], stream: Stream, longest: Metres, at: Int) {
     }
   }
 }
+
+proof fn covering_cells_are_apart(cells: [Cell], reaches: [Reach], count: Int) {
+  require cover(cells, reaches), 0 <= count <= cells.size
+  claim are_apart(cells[..count])
+
+  if count > 1 {
+    covering_cells_are_apart(cells, reaches, count - 1)
+    prove is_followed(cells, count - 2, reaches)
+  }
+}
