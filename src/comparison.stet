@@ -1,24 +1,74 @@
 // Tries every project, and every pair that the budget allows.
+part proofs/comparison
+
 import parallel
-import ./grid { cut }
+import ./grid { cut, have_same_places, same_lengths_same_places }
+import ./lows { Level }
 import ./projects { Project, plan_name, stream_after }
 import ./ranking { Score, is_affordable, metres_changed }
-import ./study { Outcome, Study }
+import ./study { Outcome, Study, is_cut_for }
 
 // Two projects that can't both be done.
 pub data Clash { name: Text, reason: Text }
 
 pub data Comparison { singles: List<Score>, pairs: List<Score>, clashes: List<Clash> }
 
+// The metres whose daily low is below the limit.
+spec fn metres_failing(outcome: Outcome, limit: Level) -> Int {
+  range_list(0, outcome.cells.size)
+    .sum(at => if fails_at(outcome, at, limit) { Int(outcome.cells[at].length) } else { 0 })
+}
+
+spec fn metres_failing_only_in(outcome: Outcome, other: Outcome, limit: Level) -> Int {
+  range_list(0, outcome.cells.size)
+    .sum(at => if fails_at(outcome, at, limit) and not fails_at(other, at, limit) {
+      Int(outcome.cells[at].length)
+    } else {
+      0
+    })
+}
+
+spec fn fails_at(outcome: Outcome, at: Int, limit: Level) -> Bool {
+  outcome.lows.get(at) is some(lows) and lows.daily < limit
+}
+
+// The score compares the stream after the plan with the same cells today, at the study's limit.
+pub spec fn is_score_of(score: Score, plan: [Project], study: Study, today: Outcome) -> Bool {
+  opaque
+  study.run(plan) returns after
+    and have_same_places(after.cells, today.cells)
+    and plan_name(plan) returns _
+    and score.name == plan_name(plan)
+    and score.cost == plan.sum(project => project.cost)
+    and score.gained == metres_failing_only_in(today, after, study.limit)
+    and score.lost == metres_failing_only_in(after, today, study.limit)
+    and after.lowest() returns _
+    and score.lowest == after.lowest()
+}
+
 fn score_of(study: Study, plan: [Project], today: Outcome) -> Score {
+  proved require is_cut_for(today, study)
+  claim if succeeds { is_score_of(result, plan, study, today) }
+
+  // A plan is never credited with more than the failing stream would really shrink by, or less.
+  claim if succeeds and study.run(plan) returns after {
+    result.rescued() == metres_failing(today, study.limit) - metres_failing(after, study.limit)
+  }
+
   after = study.run(plan)
 
   // No project can change a length, so both outcomes have the same cells.
+  proof same_lengths_same_places(
+    after.cells, after.stream.reaches, today.cells, today.stream.reaches, study.longest_cell,
+  )
+  gained = metres_changed(today.cells, today.lows, after.lows, study.limit)
+  lost = metres_changed(today.cells, after.lows, today.lows, study.limit)
+  proof changes_add_up(today, after, study.limit)
   Score {
     name: plan_name(plan),
     cost: plan.sum(project => project.cost),
-    gained: metres_changed(today.cells, today.lows, after.lows, study.limit),
-    lost: metres_changed(today.cells, after.lows, today.lows, study.limit),
+    gained,
+    lost,
     lowest: after.lowest(),
   }
 }
@@ -33,6 +83,9 @@ fn why_not_both(study: Study, first: Project, second: Project) -> Text? {
 // A pair is simulated as one plan, since two projects may rescue the same water, or may rescue
 // together what neither does alone.
 pub fn compare(study: Study, today: Outcome) -> Comparison {
+  proved require is_cut_for(today, study)
+  proved require study.run([]) returns unchanged and identical(today, unchanged)
+
   var pairs = List<List<Project>>(), clashes = List<Clash>()
   for at, first in study.projects {
     for second in study.projects[at + 1..] {

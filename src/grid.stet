@@ -135,6 +135,16 @@ pub fn cut(stream: Stream, longest: Metres) -> List<Cell> {
   cells
 }
 
+pub spec fn have_same_lengths(a: [Reach], b: [Reach]) -> Bool {
+  a.size == b.size and every at, reach in a { reach.length == b[at].length }
+}
+
+pub spec fn have_same_places(a: [Cell], b: [Cell]) -> Bool {
+  a.size == b.size and every at, cell in a {
+    cell.reach == b[at].reach and cell.start == b[at].start and cell.length == b[at].length
+  }
+}
+
 // Why some cells can't be simulated. Each case holds the cell that's at fault.
 pub type Refusal = dry(Cell) | step_too_long(Cell)
 

@@ -16,6 +16,19 @@ data Options {
 Options is cli.Cli { file as "FILE", projects as "--with PROJECT" }
 
 fn report_on(text: Str, project_names: [Text]) -> Text {
+  // The study, the limit and the budget are the file's.
+  claim before compare(compared, _) {
+    any read_study(_) returned study { identical(compared, study) }
+  }
+
+  claim before stream_report(_, limit) {
+    any read_study(_) returned study { limit == study.limit }
+  }
+
+  claim before project_report(_, budget) {
+    any read_study(_) returned study { budget == study.budget }
+  }
+
   study = read_study(text)
   plan = study.plan_of(project_names)
   outcome = study.run(plan)

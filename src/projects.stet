@@ -1,4 +1,5 @@
 // Restoration projects, each of which sets some of a stream's values anew.
+import ./grid { have_same_lengths }
 import ./ranking { Money }
 import ./sections { Entry, Section }
 import ./stream { InflowSetting, ReachSetting, Stream }
@@ -48,6 +49,8 @@ pub fn Project.clash_with(self, other: Project) -> Text? {
 }
 
 pub fn stream_after(take stream: Stream, projects: [Project]) -> Stream {
+  claim have_same_lengths(result.reaches, (old stream).reaches)
+
   for project in projects {
     for _, change in project.changes {
       match change {

@@ -1,6 +1,6 @@
 // All that one file describes, and what comes of simulating it.
 import ./cycle { Unsettled, max_years, simulate_day }
-import ./grid { Cell, Grid, Refusal, are_apart, cut }
+import ./grid { Cell, Grid, Refusal, are_apart, are_even_cuts, cut, have_same_lengths }
 import ./lows { Level, Lows }
 import ./projects { Project, plan_name, stream_after }
 import ./ranking { Money }
@@ -23,7 +23,16 @@ pub data Study {
 pub data Outcome { stream: Stream, cells: List<Cell>, lows: List<Lows> }
 
 pub fn Outcome.lowest(self) -> Level {
+  claim every lows in @lows { result <= lows.daily }
+  claim any lows in @lows { result == lows.daily }
+
   @lows.map(lows => lows.daily).min() else panic("a stream has a cell")
+}
+
+// Whatever plan it came from, an outcome has the study's own lengths, cut in the study's own way.
+pub spec fn is_cut_for(outcome: Outcome, study: Study) -> Bool {
+  have_same_lengths(outcome.stream.reaches, study.stream.reaches)
+    and are_even_cuts(outcome.cells, outcome.stream.reaches, study.longest_cell)
 }
 
 // Simulates the stream as it would be after the projects in `plan`, of which there may be none.
@@ -32,6 +41,7 @@ pub fn Study.run(self, plan: [Project]) -> Outcome {
   claim if succeeds {
     identical(result.stream, stream_after(@stream, plan))
       and identical(result.cells, cut(result.stream, @longest_cell))
+      and is_cut_for(result, self)
       and are_apart(result.cells)
       and result.lows.size == result.cells.size
       and every cell in result.cells { 0 < cell.flow and cell.flow * @step <= cell.volume }

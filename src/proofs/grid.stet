@@ -120,3 +120,38 @@ proof fn covering_cells_are_apart(cells: [Cell], reaches: [Reach], count: Int) {
     prove is_followed(cells, count - 2, reaches)
   }
 }
+
+// Only the reaches' lengths decide where the cuts fall.
+pub proof fn same_lengths_same_places(
+  a: [Cell],
+  a_reaches: [Reach],
+  b: [Cell],
+  b_reaches: [Reach],
+  longest: Metres,
+) {
+  require are_even_cuts(a, a_reaches, longest), are_even_cuts(b, b_reaches, longest)
+  require have_same_lengths(a_reaches, b_reaches)
+  claim have_same_places(a, b)
+
+  same_first_cell(a_reaches, b_reaches, longest, a_reaches.size)
+  prove every at, cell in a {
+    cell.reach == b[at].reach and cell.start == b[at].start and cell.length == b[at].length
+  } by {
+    prove is_in_place(cell, at, a_reaches, longest) and is_in_place(b[at], at, b_reaches, longest)
+    same_first_cell(a_reaches, b_reaches, longest, cell.reach)
+    cell_is_found(
+      b,
+      b_reaches,
+      longest,
+      cell.reach,
+      at - first_cell(a_reaches, longest, cell.reach),
+    )
+  }
+}
+
+proof fn same_first_cell(a: [Reach], b: [Reach], longest: Metres, reach: Int) {
+  require have_same_lengths(a, b)
+  claim first_cell(a, longest, reach) == first_cell(b, longest, reach)
+
+  if reach > 0 { same_first_cell(a, b, longest, reach - 1) }
+}
