@@ -74,17 +74,41 @@ fn score_of(study: Study, plan: [Project], today: Outcome) -> Score {
 }
 
 fn why_not_both(study: Study, first: Project, second: Project) -> Text? {
+  claim (result is not none)
+    == (first.clash_with(second) is not none
+      or any cell in cut(stream_after(study.stream, [first, second]), study.longest_cell) {
+        cell.flow == 0
+      })
+
   if first.clash_with(second) is some(label) { return "both set {label}" }
   stream = stream_after(study.stream, [first, second])
   dry = try cut(stream, study.longest_cell).first_where(cell => cell.flow == 0)
   "together they leave {stream.reaches[dry.reach].name} dry"
 }
 
-// A pair is simulated as one plan, since two projects may rescue the same water, or may rescue
-// together what neither does alone.
-pub fn compare(study: Study, today: Outcome) -> Comparison {
-  proved require is_cut_for(today, study)
-  proved require study.run([]) returns unchanged and identical(today, unchanged)
+// The budget covers both, and nothing else rules them out.
+pub spec fn can_pair(study: Study, first: Project, second: Project) -> Bool {
+  opaque
+  not (study.budget is some(most) and first.cost + second.cost > most)
+    and why_not_both(study, first, second) is none
+}
+
+// Returns the pairs within the budget that can be done together, and those that can't.
+fn affordable_pairs(study: Study) -> (List<List<Project>>, List<Clash>) {
+  spec projects = study.projects
+  claim every i, first in projects {
+    every j in i + 1..projects.size {
+      if can_pair(study, first, projects[j]) {
+        any pair in result.0 { identical(pair, [first, projects[j]]) }
+      }
+    }
+  }
+
+  claim every pair in result.0 {
+    any i, first in projects {
+      any j in i + 1..projects.size { identical(pair, [first, projects[j]]) }
+    }
+  }
 
   var pairs = List<List<Project>>(), clashes = List<Clash>()
   for at, first in study.projects {
@@ -99,6 +123,42 @@ pub fn compare(study: Study, today: Outcome) -> Comparison {
     }
   }
 
+  (pairs, clashes)
+}
+
+// A pair is simulated as one plan, since two projects may rescue the same water, or may rescue
+// together what neither does alone.
+pub fn compare(study: Study, today: Outcome) -> Comparison {
+  proved require is_cut_for(today, study)
+  proved require study.run([]) returns unchanged and identical(today, unchanged)
+
+  // Every project is scored, and so is every pair that could be bought.
+  spec projects = study.projects
+  claim if succeeds {
+    result.singles.size == projects.size
+      and every at, score in result.singles { is_score_of(score, [projects[at]], study, today) }
+  }
+
+  claim if succeeds {
+    every i, first in projects {
+      every j in i + 1..projects.size {
+        if can_pair(study, first, projects[j]) {
+          any score in result.pairs { is_score_of(score, [first, projects[j]], study, today) }
+        }
+      }
+    }
+  }
+
+  // No other score is made up, and no project is paired with itself.
+  claim if succeeds {
+    every score in result.pairs {
+      any i, first in projects {
+        any j in i + 1..projects.size { is_score_of(score, [first, projects[j]], study, today) }
+      }
+    }
+  }
+
+  (pairs, clashes) = affordable_pairs(study)
   Comparison {
     singles: parallel.map(study.projects, project => score_of(study, [project], today)),
     pairs: parallel.map(pairs, pair => score_of(study, pair, today)),

@@ -59,6 +59,13 @@ fn verdict(comparison: Comparison, budget: Money?) -> Text {
 }
 
 pub fn project_report(comparison: Comparison, budget: Money?) -> Text {
+  // Every project is ranked, and the pick is made from every plan, listed or not.
+  claim any by_value(ranked) returned _ { identical(ranked, comparison.singles) }
+  claim best_buy called
+  claim before best_buy(plans, most) {
+    identical(plans, comparison.singles + comparison.pairs) and most == budget
+  }
+
   var report = "Projects, by stream rescued for the money (judged by the daily low)\n"
   report += score_table(by_value(comparison.singles), budget)
   if not comparison.pairs.is_empty() {

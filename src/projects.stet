@@ -41,6 +41,10 @@ pub fn read_project(section: Section, stream: Stream) -> Project {
 
 // Returns something that both projects set, to different values, which makes them alternatives.
 pub fn Project.clash_with(self, other: Project) -> Text? {
+  claim (result is none) == every label, change in @changes {
+    if other.changes.get(label) is some(theirs) { theirs == change }
+  }
+
   for label, change in @changes {
     if other.changes.get(label) is some(theirs) and theirs != change { return label }
   }
