@@ -3,7 +3,7 @@
 // Nothing moves upstream, so each cell is settled in turn from the top, given the whole day of
 // water that reaches it. That's the cycle that stepping all the cells together would end up in, but
 // it takes about two days for each cell, however long water takes to travel the stream.
-import ./grid { Cell, Grid }
+import ./grid { Cell, Grid, flow_into, flows_add_up }
 import ./rates { Rates }
 import ./stream { Flow, Stream }
 import ./water { Share, Water, is_weighted_mean }
@@ -38,7 +38,16 @@ fn Supply.joined(self, other: Supply) -> Supply {
   Supply { flow, day: List.filled_by(@day.size, i => @day[i].mixed_with(other.day[i], share)) }
 }
 
+spec fn flow_arriving(arriving: Map<Size, Supply>, cell: Size) -> Int {
+  if arriving.get(cell) is some(supply) { supply.flow } else { 0 }
+}
+
 fn add_supply(edit arriving: Map<Size, Supply>, cell: Size, take supply: Supply) {
+  claim every at: Size {
+    flow_arriving(arriving, at)
+      == flow_arriving(old arriving, at) + if at == cell { (old supply).flow } else { 0 }
+  }
+
   arriving[cell] = if arriving.get(cell) is some(earlier) { earlier.joined(supply) } else { supply }
 }
 
@@ -46,6 +55,12 @@ fn is_settled(before: Water, after: Water) -> Bool {
   (after.temperature - before.temperature).abs() <= tolerance
     and (after.oxygen - before.oxygen).abs() <= tolerance
     and (after.waste - before.waste).abs() <= tolerance
+}
+
+spec fn is_within(a: Water, b: Water, gap: F64) -> Bool {
+  (a.temperature - b.temperature).abs() <= gap
+    and (a.oxygen - b.oxygen).abs() <= gap
+    and (a.waste - b.waste).abs() <= gap
 }
 
 // Returns a cell's water at the start of each step, or none if it doesn't settle in `max_days`.
@@ -57,9 +72,31 @@ fn settle(
   skies: [Sky],
   max_days: Int,
 ) -> List<Water>? {
+  require incoming.size == skies.size, not skies.is_empty()
+
+  // Each step leads to the next, and the last leads back to the first.
+  claim if result is some(day) {
+    day.size == skies.size and every i, water in day {
+      next =
+        water.mixed_with(incoming[i], flushed).after(rates.exchange(skies[i], water.temperature))
+      if i + 1 < day.size { identical(next, day[i + 1]) } else { is_within(next, day[0], 1e-7) }
+    }
+  }
+
   var day = copy incoming, now = incoming[0]
   for _ in 0..max_days {
+    invariant day.size == skies.size
+
     for i, sky in skies {
+      invariant day.size == skies.size
+      invariant every k in 0..i {
+        identical(
+          day[k].mixed_with(incoming[k], flushed)
+            .after(rates.exchange(skies[k], day[k].temperature)),
+          if k + 1 < i { day[k + 1] } else { now },
+        )
+      }
+
       day[i] = now
       now = now.mixed_with(incoming[i], flushed).after(rates.exchange(sky, now.temperature))
     }
@@ -80,19 +117,34 @@ pub fn simulate_day<T: Owned>(
   max_days: Int = max_years * 365,
 ) -> List<T> {
   require seconds_per_day % grid.step == 0
+  proved require flows_add_up(grid.cells)
   claim if succeeds { result.size == grid.cells.size }
 
   step = grid.step
   skies = List.filled_by(seconds_per_day / step, i => weather.sky_at(i * step + step / 2))
   var summaries = List<T>(), arriving = Map<Size, Supply>()
   for at, cell in grid.cells {
-    for inflow in cell.inflows {
+    invariant every k in at..grid.cells.size {
+      flow_arriving(arriving, k) == flow_into(k, grid.cells[..at])
+    }
+
+    for i, inflow in cell.inflows {
+      invariant every k in at + 1..grid.cells.size {
+        flow_arriving(arriving, k) == flow_into(k, grid.cells[..at])
+      }
+
+      invariant flow_arriving(arriving, at)
+        == flow_into(at, grid.cells[..at]) + cell.inflows[..i].sum(entering => entering.flow)
+
       if inflow.flow == 0 { continue }
       steady = Supply { flow: inflow.flow, day: List.filled(skies.size, inflow.water) }
       add_supply(edit arriving, at, steady)
     }
 
     supply = arriving.swap_remove(at) else panic("a grid has no dry cell")
+
+    // All of the cell's flow has been mixed in, and no more.
+    prove supply.flow == cell.flow
     flushed: Share = F64(cell.flow * step) / F64(cell.volume)
     rates = Rates(stream.reaches[cell.reach], cell.flow, step)
     day = settle(supply.day, flushed, rates, skies, max_days) else fail Unsettled { cell }

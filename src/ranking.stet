@@ -48,6 +48,11 @@ fn is_better_value(a: Score, b: Score) -> Bool {
   a_value > b_value or (a_value == b_value and helps_more(a, b))
 }
 
+// `a` rescues more than `b`, or as much for no more money.
+spec fn rescues_no_less(a: Score, b: Score) -> Bool {
+  (a.gained - a.lost, -a.cost) >= (b.gained - b.lost, -b.cost)
+}
+
 // Returns the scores with the most rescued for the money first.
 pub fn by_value(scores: [Score]) -> List<Score> {
   claim is_permutation(result, scores)
@@ -60,6 +65,16 @@ pub fn by_value(scores: [Score]) -> List<Score> {
     }
   }
 
+  // Of two with the same value the larger rescue is first. Of two that rescue nothing the less
+  // harmful is, and then the cheaper.
+  claim every i, above in result {
+    every below in result[i + 1..] {
+      if above.rescued() <= 0 or above.rescued() * below.cost == below.rescued() * above.cost {
+        rescues_no_less(above, below)
+      }
+    }
+  }
+
   var ranked = copy scores
   ranked.sort_with(is_better_value)
   ranked
@@ -67,6 +82,11 @@ pub fn by_value(scores: [Score]) -> List<Score> {
 
 // Returns the scores with the most rescued first, and the cheaper first where they tie.
 pub fn by_rescue(scores: [Score]) -> List<Score> {
+  claim is_permutation(result, scores)
+  claim every i, above in result {
+    every below in result[i + 1..] { rescues_no_less(above, below) }
+  }
+
   scores.sorted_by(score => (-score.rescued(), score.cost))
 }
 
