@@ -72,6 +72,35 @@ test "a pond that hasn't settled is refused, and not reported as it stands" {
   expect simulate_day(stream, grid, august, day => day.size) == [24]
 }
 
+// In the dark with no air, a cell only loses oxygen to its bed and its waste, so what's missing at
+// the mouth can be counted up from the description alone.
+test "the oxygen that leaves is what came in, less what the bed and the waste took" {
+  reaches = [
+    Reach { ..inert(channel("Left", 250, 2)), bed_demand: 8.0, decay: 3.0 },
+    Reach { ..inert(channel("Right", 170, 2)), width: 900, depth: 700, bed_demand: 5.0 },
+    Reach { ..inert(channel("Main", 430)), width: 6000, depth: 300, bed_demand: 2.0, decay: 1.0 },
+  ]
+
+  sources = [
+    (0, 0, 40, 9.0, 6.0),
+    (1, 0, 30, 8.0, 0.0),
+    (2, 90, 7, 1.0, 30.0),
+    (2, 99, 3, 0.0, 50.0),
+  ]
+  inflows = sources.map(((reach, at, litres, oxygen, waste)) => {
+    inflow(reach, litres, at, Water { temperature: 20.0, oxygen, waste })
+  })
+
+  days = days_of(Stream { reaches, inflows }, dark, each(60, 100, 500), each(60, 600))
+  mouth = days[days.size - 1][0]
+
+  // These are all in mg/s.
+  bed_took = (8.0 * 250.0 * 2.0 + 5.0 * 170.0 * 0.9 + 2.0 * 430.0 * 6.0) * 1000.0 / 86_400.0
+  waste_took = 40.0 * 6.0 + 7.0 * 30.0 + 3.0 * 50.0 - 80.0 * mouth.waste
+  expect waste_took > 50.0
+  expect (80.0 * mouth.oxygen).is_near(40.0 * 9.0 + 30.0 * 8.0 + 7.0 - bed_took - waste_took, 1e-3)
+}
+
 type Litres = Int where 20 <= it <= 45
 type Tenths = Int where 0 <= it <= 10
 data Branch { into: Size, flow: Litres, shade: Tenths, weeds: Tenths, waste: Tenths }

@@ -54,3 +54,22 @@ test "any reach in any weather has an exchange that's in range" (
   exchange = Rates(reach, possible_flow, step).exchange(weather.sky_at(time), temperature)
   expect exchange.equilibrium >= weather.air_low
 }
+
+test "a reach's own rates and depth are used, and not the usual ones" {
+  pool = Reach {
+    ..weedy,
+    depth: 2000,
+    weed_photosynthesis: 60.0,
+    weed_respiration: 16.0,
+    bed_demand: 3.0,
+    decay: 25.0,
+  }
+
+  exchange = exchange_in(pool, noon)
+  expect exchange.photosynthesis.is_near(0.5 * 60.0 / 2.0 / 100.0 * 0.8, 1e-9)
+  expect exchange.respiration.is_near((0.5 * 16.0 + 3.0) / 2.0 / 100.0, 1e-9)
+  expect exchange.decay.is_near(0.25 / 1.25, 1e-9)
+
+  // 30 W/m² for 864 s would warm 2 m of water by 0.003096 °C.
+  expect exchange.warming.is_near(0.003096 / 1.003096, 1e-6)
+}

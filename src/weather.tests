@@ -4,6 +4,7 @@ fn at_hour(hour: Int) -> Sky { august.sky_at(hour * 3600) }
 
 test "the sun peaks midway between sunrise and sunset, and the night is dark" {
   expect at_hour(11).sunlight == 850.0
+  expect Weather { ..august, noon_sun: 1100.0 }.sky_at(11 * 3600).sunlight == 1100.0
   expect at_hour(7).sunlight.is_near(262.66, 0.01)
   expect at_hour(15).sunlight.is_near(262.66, 0.01)
   expect at_hour(each(0, 5, 6, 16, 23)).sunlight == 0.0
