@@ -43,3 +43,80 @@ test "a dry reach is refused" {
   expect mistake_in(ditch_file.replace("= 100", "= 0"))
     == "Ditch 0-100 m is dry, as no inflow or reach feeds it"
 }
+
+// A file that sets every number but `at_m`.
+const full_file = ditch_file.replace("[day]", "[day]\nnoon_sun_w_m2 = 700\nelevation_m = 90") + """
+  shade_percent = 11
+  weeds_percent = 12
+  weed_photosynthesis_g_m2_day = 13
+  weed_respiration_g_m2_day = 14
+  bed_demand_g_m2_day = 3
+  decay_per_day = 4
+  reaeration_per_day = 5
+  [study]
+  oxygen_limit_mg_l = 6
+  budget = 7
+  cell_m = 8
+  step_s = 10
+  """
+
+fn file_with(key: Str, new_line: Str) -> Text {
+  full_file.lines()
+    .map(line => "{if line.starts_with("{key} =") { new_line } else { line }}\n")
+    .join("")
+}
+
+// A number that got past its reader would break the range of its field, and panic.
+test "each number is read at both ends of its range, and refused just outside it" {
+  (key, under, low, high, over) = each(
+    ("air_low_c", "-0.1", "0", "30", "50.1"),
+    ("air_high_c", "14.9", "15", "50", "50.1"),
+    ("noon_sun_w_m2", "-0.1", "0", "1200", "1200.1"),
+    ("elevation_m", "-500.1", "-500", "6000", "6000.1"),
+    ("flow_l_s", "-0.001", "0", "10000000", "10000000.001"),
+    ("temperature_c", "-0.1", "0", "100", "100.1"),
+    ("oxygen_mg_l", "-0.1", "0", "70", "70.1"),
+    ("waste_mg_l", "-0.1", "0", "100000", "100000.1"),
+    ("length_m", "0", "1", "1000000", "1000001"),
+    ("width_m", "0", "0.001", "1000", "1000.001"),
+    ("depth_m", "0", "0.001", "1000", "1000.001"),
+    ("shade_percent", "-0.1", "0", "100", "100.1"),
+    ("weeds_percent", "-0.1", "0", "100", "100.1"),
+    ("weed_photosynthesis_g_m2_day", "-0.1", "0", "1000", "1000.1"),
+    ("weed_respiration_g_m2_day", "-0.1", "0", "1000", "1000.1"),
+    ("bed_demand_g_m2_day", "-0.1", "0", "1000", "1000.1"),
+    ("decay_per_day", "-0.1", "0", "1000", "1000.1"),
+    ("reaeration_per_day", "-0.1", "0", "1000", "1000.1"),
+    ("oxygen_limit_mg_l", "0", "0.001", "70", "70.001"),
+    ("budget", "-1", "0", "1000000000000", "1000000000001"),
+    ("cell_m", "0", "1", "1000000", "1000001"),
+    ("step_s", "0", "1", "3600", "7200"),
+  )
+
+  expect read_study(file_with(key, "{key} = {low}")) != read_study(file_with(key, "{key} = {high}"))
+  expect mistake_in(file_with(key, "{key} = {each(under, over)}")).contains(": {key} must be a ")
+}
+
+test "a key with no default can't be left out" {
+  key = each(
+    "sunrise",
+    "sunset",
+    "air_low_c",
+    "air_high_c",
+    "reach",
+    "flow_l_s",
+    "temperature_c",
+    "oxygen_mg_l",
+    "waste_mg_l",
+    "length_m",
+    "width_m",
+    "depth_m",
+  )
+  expect mistake_in(file_with(key, "")).ends_with("] needs {key}")
+}
+
+test "a budget of nothing and a scalding discharge are taken as written" {
+  expect read_study(file_with("budget", "budget = 0")).budget == 0
+  scalding = read_study(file_with("temperature_c", "temperature_c = 100"))
+  expect scalding.stream.inflows[0].water.temperature == 100.0
+}
