@@ -1,5 +1,5 @@
 // These tests run the real main on a simulated machine.
-import server/scenarios { CommandResult, run_command, write_file }
+import server/scenarios { CommandResult, run_command, start_command, write_file }
 import ./samples { ditch_file, drained_file }
 
 fn with_tool(scene: fn()) { scenarios.run(main, autostart: false, scene) }
@@ -61,6 +61,16 @@ test "a refusal prints no report, and has its own exit code" with scenarios {
     expect run_command("none")
       == CommandResult { exit_code: 2, stderr: "dawn: \"none\": no such file or folder\n" }
     expect run_command("").exit_code == 2
+  })
+}
+
+test "a report that can't be written has its own exit code" with scenarios {
+  with_tool(() => {
+    write_file("in", ditch_file)
+    process = start_command("in", has_piped_output: true)
+    process.close_output()
+    expect process.wait_for_exit(10s) == 3
+    expect process.stderr().starts_with("dawn: output was lost: ")
   })
 }
 

@@ -49,3 +49,12 @@ test "only the best five pairs are listed" {
     and report.contains("5  pair2")
     and not report.contains("pair1")
 }
+
+test "pairs are listed by what they rescue, and harm is shown even beside a gain" {
+  pairs: List<Score> = [score("Thrifty", 10, 100), score("Mixed", 9000, 900, 200)]
+  report = project_report(Comparison { singles: [], pairs, clashes: [] }, none)
+  expect report.contains(
+    "\n1  Mixed    9,000    700 m         77.8         4.25  makes 200 m fail "
+  )
+  expect report.contains("\n2  Thrifty ")
+}
