@@ -83,6 +83,9 @@ pub fn Water.after(self, exchange: Exchange) -> Water {
   demand = decaying + exchange.respiration
   if demand <= supply {
     oxygen = (supply - demand) / (1.0 + exchange.aeration)
+
+    // The supply covers the demand, so what's left can't be negative.
+    prove supply - demand >= 0.0 and oxygen >= 0.0
     return Water {
       temperature,
       oxygen: min(oxygen, max_oxygen),
