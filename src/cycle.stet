@@ -85,10 +85,7 @@ fn settle(
 
   var day = copy incoming, now = incoming[0]
   for _ in 0..max_days {
-    invariant day.size == skies.size
-
     for i, sky in skies {
-      invariant day.size == skies.size
       invariant every k in 0..i {
         identical(
           day[k].mixed_with(incoming[k], flushed)

@@ -50,11 +50,9 @@ pub fn Lows.of(day: [Water]) -> Lows {
 
   per_hour = day.size / 24
   hourly = List.filled_by(24, hour => lowest_level(day[hour * per_hour..(hour + 1) * per_hour]))
-  prove every i, water in day { hourly[i / per_hour] <= level_of(water.oxygen) } by {
-    spec hour = i / per_hour
-    prove 0 <= hour < 24 and hour * per_hour <= i < (hour + 1) * per_hour
-    prove identical(day[hour * per_hour..(hour + 1) * per_hour][i - hour * per_hour], water)
-  }
+
+  // Every step falls in some hour.
+  prove every i, water in day { hourly[i / per_hour] <= level_of(water.oxygen) }
 
   Lows {
     daily: lowest_level(day),

@@ -1,6 +1,7 @@
 // Just where `cut`'s cuts fall, and why its cells then cover the stream.
 part of grid
 
+// How many cells come before this reach's.
 spec fn first_cell(reaches: [Reach], longest: Metres, reach: Int) -> Int {
   if reach <= 0 or reach > reaches.size { return 0 }
   first_cell(reaches, longest, reach - 1) + reaches[reach - 1].length.ceil_div(longest)
@@ -50,14 +51,15 @@ proof fn cell_is_found(cells: [Cell], reaches: [Reach], longest: Metres, reach: 
   )
 
   first_cells_rise(reaches, longest, reach, reaches.size)
-  if reach > 0 { first_cells_rise(reaches, longest, 0, reach) }
-  prove 0 <= at < cells.size
+
+  // Each reach's cells have places of their own, so this one can't belong to another reach.
   found = cells[at].reach
   prove is_in_place(cells[at], at, reaches, longest)
   if found < reach { first_cells_rise(reaches, longest, found, reach) }
-  if found > reach { first_cells_rise(reaches, longest, reach, found) }
+  if found > reach { first_cells_rise(reaches, longest, reach, found) }  // the other side
 }
 
+// No cell is too long, and only a reach's last cell ends at its foot.
 proof fn even_cut(length: Metres, longest: Metres, i: Int) {
   spec count = length.ceil_div(longest)
 
@@ -96,7 +98,6 @@ proof fn cell_fits(cells: [Cell], stream: Stream, longest: Metres, at: Int) {
   claim cells[at].length <= longest
 
   cell = cells[at]
-  prove is_in_place(cell, at, reaches, longest)
   reach = reaches[cell.reach]
   i = at - first_cell(reaches, longest, cell.reach)
   even_cut(reach.length, longest, i)
@@ -115,10 +116,7 @@ proof fn covering_cells_are_apart(cells: [Cell], reaches: [Reach], count: Int) {
   require cover(cells, reaches), 0 <= count <= cells.size
   claim are_apart(cells[..count])
 
-  if count > 1 {
-    covering_cells_are_apart(cells, reaches, count - 1)
-    prove is_followed(cells, count - 2, reaches)
-  }
+  if count > 1 { covering_cells_are_apart(cells, reaches, count - 1) }
 }
 
 // Only the reaches' lengths decide where the cuts fall.
@@ -133,12 +131,9 @@ pub proof fn same_lengths_same_places(
   require have_same_lengths(a_reaches, b_reaches)
   claim have_same_places(a, b)
 
-  same_first_cell(a_reaches, b_reaches, longest, a_reaches.size)
   prove every at, cell in a {
     cell.reach == b[at].reach and cell.start == b[at].start and cell.length == b[at].length
   } by {
-    prove is_in_place(cell, at, a_reaches, longest) and is_in_place(b[at], at, b_reaches, longest)
-    same_first_cell(a_reaches, b_reaches, longest, cell.reach)
     cell_is_found(
       b,
       b_reaches,
@@ -147,11 +142,4 @@ pub proof fn same_lengths_same_places(
       at - first_cell(a_reaches, longest, cell.reach),
     )
   }
-}
-
-proof fn same_first_cell(a: [Reach], b: [Reach], longest: Metres, reach: Int) {
-  require have_same_lengths(a, b)
-  claim first_cell(a, longest, reach) == first_cell(b, longest, reach)
-
-  if reach > 0 { same_first_cell(a, b, longest, reach - 1) }
 }
