@@ -2,6 +2,7 @@
 
 ## Open questions about the spec
 - **Is a stretch that forks one stretch?** Taken as yes. Failing cells that touch are one stretch, across the end of a reach and up both arms of a junction.
+- **Do two arms touch if the cell where they meet is healthy?** Taken as no. Cells touch only where one flows into the other, so those arms are two stretches.
 - **What counts as rescued?** Taken as the metres whose daily low goes from below the limit to at or above it, less the metres that go the other way. A change that stays on one side of the limit counts for nothing, even from 4.9 mg/L to 0.
 - **Does "helps most" mean most for the money, or most in all?** Both are answered. Single projects are ranked by metres for the money, and the one or two that rescue the most metres within the budget are named.
 - **Is respiration only at night?** Taken as no. Weeds respire all day, and at night no photosynthesis makes up for it.
@@ -9,7 +10,7 @@
 
 ## Rules that must always hold
 1. A step that would carry water past a whole cell is refused, and no step is refused for that unless it would.
-2. Oxygen never goes negative, and waste doesn't rot away on oxygen that isn't there.
+2. Oxygen never goes negative, and waste doesn't rot away on oxygen that isn't there. Oxygen that waste or respiration uses is gone, and can't be used by the other.
 3. Where waters meet, each counts by its flow. Mixing makes and loses no warmth, waste or oxygen.
 4. Every failing cell is reported, no healthy cell is, and failing cells that touch are one stretch.
 5. Projects are judged by the daily low, so a good afternoon never hides a bad dawn.
@@ -18,6 +19,7 @@
 ## Other rules that a user would notice
 - Oxygen is compared with the limit to the nearest 0.001 mg/L, and a cell that's exactly at the limit passes. It's printed rounded down.
 - A cell fails in an hour if it's below the limit at any step of that hour.
+- When oxygen runs out, respiration is served before waste.
 - Oxygen above 70 mg/L bubbles off.
 - Of two projects with the same value for money, the larger rescue ranks first, and then the one that's first in the file. A free project that rescues anything comes before all that cost money.
 - Projects that rescue nothing come last, the least harmful first and then the cheapest. They're never recommended.

@@ -67,13 +67,21 @@ Each cell is well mixed, and each step replaces part of it with the water from a
 It's a tool for comparing projects, and hasn't been checked against a real stream. The default rates are typical ones, so adjust them until it matches a dawn reading of your own. It has no separate ammonia, floating algae or withdrawals, and depth doesn't follow flow. Long cells blur a short dip, so before you decide, halve `cell_m` and `step_s` and see that the ranking holds.
 
 ## What's proved, and what's only tested
-These are proved for every input:
-- Cells are refused exactly when one is dry or a step would carry more water than it holds. Working out each cell's volume and flow is only tested.
-- No mixing or step makes oxygen negative, and no more waste decays in a step than there was oxygen for.
-- When two flows join, the warmth, waste and oxygen of the mixture are their means by flow, to within rounding. Sending each flow to the right cell is only tested.
-- The cells that are put in stretches are just those below the limit. Two that touch are in the same one, and none goes on past a healthy cell. Turning them into named lengths, and finding each hour's low, are only tested.
-- A cell's daily low is the lowest of all its steps, and the metres gained or lost are those of the cells whose daily low crosses the limit. Comparing the right two runs is only tested.
-- The ranking keeps every project, and never puts one that rescues stream below one that rescues less for the money.
-- Of the plans that were scored, the one that's picked is within the budget, rescues the most, and is the cheapest that does. One is picked whenever an affordable plan rescues anything. Finding the pairs and their costs is only tested.
+These are proved for every input on which the code returns:
+- **Cells.** They cover each reach with no gap or overlap, and each flows into the one below it. A cell's volume is its length times its width and depth, and its flow is its own inflows and all that flows into it.
+- **Steps.** Cells are refused exactly when one is dry or a step would carry more water than it holds, and no plan is simulated on such cells. The cell that's blamed for a step is the one that needs the shortest. Turning a refusal into its message is only tested.
+- **Oxygen.** No mixing or step makes it negative. Waste decays at its full rate, or else as far as the oxygen that respiration leaves will go. What the two use is gone from the water, and apart from the trade with the air, no other is lost below 70 mg/L. These balances hold to within rounding.
+- **Mixing.** When two flows join, the warmth, waste and oxygen of the mixture are their means by flow, to within rounding. What's mixed for a cell adds up to exactly its flow. That it's the right water, and replaces the right share of the cell, is only tested.
+- **The daily cycle.** A cell's day is accepted only if each step leads to the next, and the last leads back to within 0.0000001 of the first. That such a day is found is only tested.
+- **Lows.** Each hour's low is the lowest of that hour's steps. The daily low is the lowest of all the steps, and so of the hours.
+- **Stretches.** Every cell below the limit is in just one stretch, and no part of a healthy cell is in any. Two that touch are in the same one, and none goes on past a healthy cell. A stretch's length and low are those of its cells. Giving each hour its own lows, naming the reaches and the table of reaches are only tested.
+- **Scores.** A plan is compared with today's stream, cell for cell, by the daily low and at the study's limit. What it rescues is the failing length today less the failing length after it, and its cost is that of its projects. Applying a project's changes is only tested, apart from leaving every length alone.
+- **Pairs.** Unless the run is refused, every project is scored, and so is every pair within the budget that neither sets a key to two values nor leaves a cell dry. Listing those that weren't tried is only tested.
+- **The ranking.** It keeps every project, and never puts one that rescues stream below one that rescues less for the money. Ties in value go to the larger rescue. Keeping the file's order after that is only tested.
+- **The pick.** It's made from all the projects and pairs that were scored, is within the budget, rescues the most, and is the cheapest that does. One is picked whenever an affordable plan rescues anything.
 
-The rates and the daily cycle are only tested: against published saturation values, the Streeter-Phelps sag curve, and a plain model that steps all the cells together. So are reading the file and printing the report. That each rate is in range, and that cells come in downstream order, is checked at run time.
+The proofs start from the study that was read, and stop before the text that's printed. Reading the file, `--with`, printing the report and the exit codes are only tested. So is it that a sound file gets a report, and not a refusal. Tests run whole files at several limits, and compare the printed pick with every plan worked out by hand.
+
+The weather and the rates are only tested too, and so is the simulation as a whole: against published saturation values, the Streeter-Phelps sag curve, a whole stream's oxygen budget, and a plain model that steps all the cells together.
+
+That each rate is in range, that reaches and cells come in downstream order, and that each inflow is on its reach, is checked at run time.

@@ -50,7 +50,7 @@ fn score_of(study: Study, plan: [Project], today: Outcome) -> Score {
   proved require is_cut_for(today, study)
   claim if succeeds { is_score_of(result, plan, study, today) }
 
-  // A plan is never credited with more than the failing stream would really shrink by, or less.
+  // A plan is credited with just the metres by which the failing stream would shrink.
   claim if succeeds and study.run(plan) returns after {
     result.rescued() == metres_failing(today, study.limit) - metres_failing(after, study.limit)
   }
