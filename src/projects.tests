@@ -42,3 +42,20 @@ test "a project that makes no sense is refused" {
   expect mistake_in("[project P]\nDitch: depth_m = 1\ncost = -1")
     == "18: cost must be a whole number from 0 to 1000000000000"
 }
+
+test "a name that would turn a project's change into a comment is refused" {
+  text = """
+    [inflow #2 outfall]
+    reach = Ditch
+    flow_l_s = 5
+    temperature_c = 20
+    oxygen_mg_l = 1
+    waste_mg_l = 450
+    [project Lagoon]
+    cost = 5
+    #2 outfall: waste_mg_l = 60
+    Ditch: shade_percent = 10
+    """
+
+  expect mistake_in(text) == "16: this name can't begin with # or [, or end with a lone #"
+}
