@@ -1,3 +1,4 @@
+import ./projects { stream_after }
 import ./samples { august, ditch_file }
 
 fn mistake_in(text: Str) -> Text {
@@ -119,4 +120,29 @@ test "a budget of nothing and a scalding discharge are taken as written" {
   expect read_study(file_with("budget", "budget = 0")).budget == 0
   scalding = read_study(file_with("temperature_c", "temperature_c = 100"))
   expect scalding.stream.inflows[0].water.temperature == 100.0
+}
+
+// Pieces of a name, most of which mean something else somewhere in a file.
+const name_pieces: List<Text> = ["a", "2", "é", "#", " ", "\t", "\u{a0}", "[", "]", ":", "="]
+
+// The second reach's name is written in its heading, on line 1, and wherever a name can be used.
+fn file_naming(name: Str) -> Text {
+  "[reach {name}]\nlength_m = 100\nwidth_m = 2\ndepth_m = 0.5\n{ditch_file}into = {name}\n"
+    + "[inflow Pipe]\nreach = {name}\nflow_l_s = 1\ntemperature_c = 9\noxygen_mg_l = 9\n"
+    + "waste_mg_l = 9\n[project P]\ncost = 1\nPipe: waste_mg_l = 0\n{name}: shade_percent = 70\n"
+}
+
+test "a name is refused in its heading, or else means the same wherever it's used" {
+  (first, second, third) = (each(name_pieces), each(name_pieces), each(name_pieces))
+  name = first + second + third
+  study = read_study(file_naming(name)) catch e {
+    expect e.line == 1
+
+    // A name between two letters or digits is refused only for an =.
+    expect first is not "a" | "2" | "é" or second == "=" or third is not "a" | "2" | "é"
+    return
+  }
+
+  stream = stream_after(study.stream, study.projects)
+  expect (stream.reaches[0].into, stream.inflows[1].reach, stream.reaches[1].shade) == (1, 1, 70.0)
 }
