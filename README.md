@@ -26,7 +26,7 @@ The last line shows the stream as it would be after those projects. The one befo
 It exits with 0 after a report, 1 if it refuses what the file describes or what `--with` names, 2 for a wrong command line or an unreadable file, and 3 if output was lost.
 
 ## Describing a stream
-Copy [examples/mill-creek.txt](examples/mill-creek.txt), and describe a hot, clear day at low flow. Each `[heading]` is followed by `key = value` lines, and `# ` starts a comment. Sections may come in any order. A key with no default is required.
+Copy [examples/mill-creek.txt](examples/mill-creek.txt), and describe a hot, clear day at low flow. Each `[heading]` is followed by `key = value` lines. A comment starts at a `#` that begins a line or has a space on each side. Sections may come in any order. A key with no default is required.
 
 | Heading | Key | Default | Meaning |
 |-|-|-|-|

@@ -1,4 +1,5 @@
 // Restoration projects, each of which sets some of a stream's values anew.
+import unicode
 import ./grid { have_same_lengths }
 import ./ranking { Money }
 import ./sections { Entry, Section }
@@ -28,11 +29,12 @@ pub fn read_project(section: Section, stream: Stream) -> Project {
   var changes = Map<Text, Change>()
   for entry in section.entries {
     if entry.key == "cost" { continue }
-    (target, some(key)) = entry.key.cut_last(':')
+    (before, some(after)) = entry.key.cut_last(':')
       else fail entry.mistake("expected cost, or a change such as Meadow: shade_percent = 70")
-    label = "{target.trim()}: {key.trim()}"
+    (target, key) = (unicode.trim(before), unicode.trim(after))
+    label = "{target}: {key}"
     if changes.has(label) { fail entry.mistake("{label} was already given") }
-    changes[label] = read_change(target.trim(), Entry { ..entry, key: key.trim() }, stream)
+    changes[label] = read_change(target, Entry { ..entry, key }, stream)
   }
 
   if changes.is_empty() { fail section.mistake("this [project] changes nothing") }

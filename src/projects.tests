@@ -59,3 +59,7 @@ test "a name that would turn a project's change into a comment is refused" {
 
   expect mistake_in(text) == "16: this name can't begin with # or [, or end with a lone #"
 }
+
+test "a project's own name may begin with #" {
+  expect mistake_in("[project #1 choice]\ncost = 5\nDitch: shade_percent = 10") == "none"
+}

@@ -18,6 +18,10 @@ fn without_comment(line: Str) -> Text {
   unicode.trim(spaced.cut_text(" # ").0)
 }
 
+// Whether a name is still itself as a value, and at the start of a line, where it could otherwise
+// be taken for a comment or a heading.
+fn is_usable_name(name: Str) -> Bool { without_comment(name) == name and not name.starts_with("[") }
+
 pub fn read_sections(text: Str) -> List<Section> {
   var sections = List<Section>()
   for index, written in text.trim_prefix("\u{feff}").lines() {
@@ -30,16 +34,22 @@ pub fn read_sections(text: Str) -> List<Section> {
 
     if content.strip_prefix("[") is some(rest) {
       heading = rest.strip_suffix("]") else fail Mistake { line, message: "a heading ends with ]" }
-      (kind, name) = heading.trim().cut(' ')
-      section = Section { line, kind, name: (name else "").trim() }
+      (kind, name) = unicode.trim(heading).cut(' ')
+      section = Section { line, kind, name: unicode.trim(name else "") }
       if section.name.has('=') { fail section.mistake("a name can't contain =") }
+
+      // No line of a file refers to a project, so one may be named "#1 choice".
+      if section.kind != "project" and not is_usable_name(section.name) {
+        fail section.mistake("this name can't begin with # or [, or end with a lone #")
+      }
+
       sections.push(section)
       continue
     }
 
     (key, some(value)) = content.cut('=')
       else fail Mistake { line, message: "expected a [heading] or key = value" }
-    entry = Entry { line, key: key.trim(), value: value.trim() }
+    entry = Entry { line, key: unicode.trim(key), value: unicode.trim(value) }
     edit section = sections.last() else fail entry.mistake("expected a [heading] first")
     if section.find(entry.key) is some(first) {
       fail entry.mistake("{entry.key} was already given on line {first.line}")
