@@ -61,3 +61,11 @@ test "times are on the 24-hour clock" {
 test "no text panics" (text: Text) {
   _ = read_sections(text) catch _ {}
 }
+
+// This is the character that some word processors save for Shift-Return.
+test "a comment doesn't swallow the line after a line separator" {
+  expect read_sections("[reach Woods]\n# Old alders\u{2028}shade_percent = 85\n") fails Mistake {
+    line: 2,
+    message: "this line has an unusual line break in it, so type it again as plain text",
+  }
+}
