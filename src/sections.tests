@@ -69,3 +69,27 @@ test "a comment doesn't swallow the line after a line separator" {
     message: "this line has an unusual line break in it, so type it again as plain text",
   }
 }
+
+// All that Unicode counts as ending a line, and what comes of converting CR LF twice.
+const line_ends: List<Text> = [
+  "\n",
+  "\r\n",
+  "\r\r\n",
+  "\r",
+  "\u{b}",
+  "\u{c}",
+  "\u{85}",
+  "\u{2028}",
+  "\u{2029}",
+]
+
+test "however a line ends, the next one is read or the file is refused" {
+  line = each("[a]", "[a] # note", "x = 1", "x = 1 # note", "# note", "#", "")
+  end = each(line_ends)
+  sections = read_sections("[day]\n{line}{end}k = v\n") catch _ {
+    expect not end.ends_with("\n")
+    return
+  }
+
+  expect sections.last()?.find("k")?.value == "v"
+}
