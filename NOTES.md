@@ -28,4 +28,5 @@
 - If the step is too long for any project or pair that's tried, or one project leaves a reach dry, the whole run is refused, and the message names it.
 - A cell that's too still to settle into a daily cycle in 100 simulated years is refused.
 - Names are matched exactly, and can't contain `=`. Reaches and inflows share one set of names, which can't begin with `#` or `[`, or end with a lone `#`. Spaces of any kind around a name, a key or a value are ignored.
+- Lines end with LF or CR LF. Any other line break in the middle of one is refused, even in a comment.
 - An unknown or repeated key is refused. Only the first mistake in a file is reported.

@@ -22,10 +22,19 @@ fn without_comment(line: Str) -> Text {
 // be taken for a comment or a heading.
 fn is_usable_name(name: Str) -> Bool { without_comment(name) == name and not name.starts_with("[") }
 
+fn is_line_break(c: Char) -> Bool { c is '\n'..='\r' | '\u{85}' | '\u{2028}' | '\u{2029}' }
+
 pub fn read_sections(text: Str) -> List<Section> {
   var sections = List<Section>()
   for index, written in text.trim_prefix("\u{feff}").lines() {
     line = index + 1
+
+    // An editor may show this as two lines, and a comment in the first would hide the second.
+    if unicode.trim(written).chars.any(is_line_break) {
+      message = "this line has an unusual line break in it, so type it again as plain text"
+      fail Mistake { line, message }
+    }
+
     content = without_comment(written)
     if content.is_empty() { continue }
     if content.chars.any(c => c.is_unsafe_to_print()) {
