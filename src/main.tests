@@ -64,6 +64,19 @@ test "a refusal prints no report, and has its own exit code" with scenarios {
   })
 }
 
+test "the step that a refusal advises is short enough for the projects too" with scenarios {
+  with_tool(() => {
+    file = ditch_file + "[project Release]\ncost = 1\nSpring: flow_l_s = 250\n[study]\n"
+    expect run_on(file + "step_s = 1200") == CommandResult {
+      exit_code: 1,
+      stderr: "dawn: with Release, a step of 1200 s would carry water past the whole cell at "
+        + "Ditch 0-100 m. Set step_s to 400 or less in [study]\n",
+    }
+
+    expect run_on(file + "step_s = 400").exit_code == 0
+  })
+}
+
 test "a report that can't be written has its own exit code" with scenarios {
   with_tool(() => {
     write_file("in", ditch_file)
