@@ -282,3 +282,43 @@ test "the best pair is picked wherever its projects are in the file" {
       .ends_with(": P{first} + P{second}, which rescues 3,000 m for 9.\n")
   }
 }
+
+// A project that changes how fast the water crosses the ditch.
+type Dimension = flow | width | depth
+type Notch = Int where 1 <= it <= 9
+data Works { dimension: Dimension, notch: Notch, cost: Price }
+
+// The ditch is one cell, which water crosses in 3,000 s today.
+fn works_file(all_works: [Works], budget: Price?, step: Int) -> Text {
+  var text = ditch_file.replace("6000", "300") + "[study]\ncell_m = 300\nstep_s = {step}\n"
+  if budget is some(most) { text += "budget = {most}\n" }
+  for at, works in all_works {
+    change = match works.dimension {
+      :flow => "Spring: flow_l_s = {works.notch * 50}"
+      :width => "Ditch: width_m = {works.notch}"
+      :depth => "Ditch: depth_m = 0.{works.notch}"
+    }
+
+    text += "[project P{at}]\ncost = {works.cost}\n{change}\n"
+  }
+
+  text
+}
+
+fn step_advised(text: Str) -> Int? {
+  _ = report_on(text, []) catch e {
+    advice = e.message.cut_text("Set step_s to ").1 else panic("refused: {e.message}")
+    return advice.cut(' ').0.to_int() else panic("no step in: {advice}")
+  }
+
+  none
+}
+
+test "the advised step is the longest that gets a report" (all_works: [Works; 4], budget: Price?) {
+  step = step_advised(works_file(all_works, budget, 3600)) else panic("an hour was accepted")
+  expect step_advised(works_file(all_works, budget, step)) is none
+  for longer in step + 1..3600 {
+    if 3600 % longer != 0 { continue }
+    expect step_advised(works_file(all_works, budget, longer)) == step
+  }
+}
