@@ -25,7 +25,7 @@
 - Projects that rescue nothing come last, the least harmful first and then the cheapest. They're never recommended.
 - A project that's over budget is still ranked, and is marked.
 - Two projects aren't paired if they set the same key to different values, or would together leave a reach dry. The report says so. It lists only the five pairs that rescue most.
-- If the step is too long for any project or pair that's tried, or one project leaves a reach dry, the whole run is refused, and the message names it.
+- If the step is too long for any project or pair that's tried, or one project leaves a reach dry, the whole run is refused, and the message names it. The plan that's named for a step is the one that needs the shortest, so the advised step suits them all. With `--with`, only that plan is tried.
 - A cell that's too still to settle into a daily cycle in 100 simulated years is refused.
 - Names are matched exactly, and can't contain `=`. Reaches and inflows share one set of names, which can't begin with `#` or `[`, or end with a lone `#`. Spaces of any kind around a name, a key or a value are ignored.
 - Lines end with LF or CR LF. Any other line break in the middle of one is refused, even in a comment.

@@ -126,6 +126,13 @@ fn affordable_pairs(study: Study) -> (List<List<Project>>, List<Clash>) {
   (pairs, clashes)
 }
 
+// Every plan that a comparison simulates, beginning with the one that changes nothing.
+pub fn plans_compared(study: Study) -> List<List<Project>> {
+  var plans: List<List<Project>> = [[]]
+  for project in study.projects { plans.push([project]) }
+  plans + affordable_pairs(study).0
+}
+
 // A pair is simulated as one plan, since two projects may rescue the same water, or may rescue
 // together what neither does alone.
 pub fn compare(study: Study, today: Outcome) -> Comparison {

@@ -1,6 +1,6 @@
 import cli
 import io
-import ./comparison { compare }
+import ./comparison { compare, plans_compared }
 import ./project_report { project_report }
 import ./projects { plan_name }
 import ./sections { Mistake }
@@ -31,6 +31,7 @@ fn report_on(text: Str, project_names: [Text]) -> Text {
 
   study = read_study(text)
   plan = study.plan_of(project_names)
+  if plan.is_empty() { study.check_cells(plans_compared(study)) }
   outcome = study.run(plan)
   report = stream_report(outcome, study.limit)
   if not plan.is_empty() { return "With {plan_name(plan)}:\n{report}" }

@@ -77,6 +77,19 @@ test "the step that a refusal advises is short enough for the projects too" with
   })
 }
 
+test "a project that dries the stream is refused, unless --with leaves it out" with scenarios {
+  with_tool(() => {
+    projects = "[project Cap]\ncost = 1\nSpring: flow_l_s = 0\n"
+      + "[project Trees]\ncost = 1\nDitch: shade_percent = 50"
+    expect run_on(ditch_file + projects) == CommandResult {
+      exit_code: 1,
+      stderr: "dawn: with Cap, Ditch 0-100 m is dry, as no inflow or reach feeds it\n",
+    }
+
+    expect run_command("in --with Trees").exit_code == 0
+  })
+}
+
 test "a report that can't be written has its own exit code" with scenarios {
   with_tool(() => {
     write_file("in", ditch_file)

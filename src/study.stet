@@ -48,18 +48,39 @@ pub fn Study.run(self, plan: [Project]) -> Outcome {
   }
 
   stream = stream_after(@stream, plan)
-  context = if plan.is_empty() { "" } else { "with {plan_name(plan)}, " }
   grid = Grid(cut(stream, @longest_cell), @step) catch refusal {
-    fail Mistake { line: none, message: context + @explain(stream, refusal) }
+    fail mistake_with(plan, @explain(stream, refusal))
   }
 
   lows = simulate_day(stream, grid, @weather, day => Lows.of(day)) catch Unsettled { cell } {
     message =
       "{place_of(stream, cell)} is too still to settle into a daily cycle in {max_years} years"
-    fail Mistake { line: none, message: context + message }
+    fail mistake_with(plan, message)
   }
 
   Outcome { stream, cells: grid.cells, lows }
+}
+
+// Refuses the study if `run` would refuse the cells of any of these plans. It blames the plan that
+// needs the shortest step, so that the step it advises suits them all.
+pub fn Study.check_cells(self, plans: [List<Project>]) {
+  quickest = plans.min_by(plan => @longest_step(plan)) else return
+  stream = stream_after(@stream, quickest)
+  _ = Grid(cut(stream, @longest_cell), @step) catch refusal {
+    fail mistake_with(quickest, @explain(stream, refusal))
+  }
+}
+
+// The most seconds that a step could last after the plan. No step suits a dry cell.
+fn Study.longest_step(self, plan: [Project]) -> Int {
+  cells = cut(stream_after(@stream, plan), @longest_cell)
+  cells.map(cell => if cell.flow == 0 { 0 } else { cell.longest_step() }).min()
+    else panic("a stream has a cell")
+}
+
+fn mistake_with(plan: [Project], message: Str) -> Mistake {
+  context = if plan.is_empty() { "" } else { "with {plan_name(plan)}, " }
+  Mistake { line: none, message: context + message }
 }
 
 // Returns the projects with these names, if they can all be done together.
