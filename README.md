@@ -76,7 +76,7 @@ These are proved for every input on which the code returns:
 - **Lows.** Each hour's low is the lowest of that hour's steps. The daily low is the lowest of all the steps, and so of the hours.
 - **Stretches.** Every cell below the limit is in just one stretch, and no part of a healthy cell is in any. Two that touch are in the same one, and none goes on past a healthy cell. A stretch's length and low are those of its cells. Giving each hour its own lows, naming the reaches and the table of reaches are only tested.
 - **Scores.** A plan is compared with today's stream, cell for cell, by the daily low and at the study's limit. What it rescues is the failing length today less the failing length after it, and its cost is that of its projects. Applying a project's changes is only tested, apart from leaving every length alone.
-- **Pairs.** Unless the run is refused, every project is scored, and so is every pair within the budget that neither sets a key to two values nor leaves a cell dry. Listing those that weren't tried is only tested.
+- **Pairs.** Unless the run is refused, every project is scored, and so is every pair within the budget that neither sets a key to two values nor leaves a cell dry. No other pair is. Listing those that weren't tried is only tested.
 - **The ranking.** It keeps every project, and never puts one that rescues stream below one that rescues less for the money. Ties in value go to the larger rescue. Keeping the file's order after that is only tested.
 - **The pick.** It's made from all the projects and pairs that were scored, is within the budget, rescues the most, and is the cheapest that does. One is picked whenever an affordable plan rescues anything.
 

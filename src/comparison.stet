@@ -106,7 +106,9 @@ fn affordable_pairs(study: Study) -> (List<List<Project>>, List<Clash>) {
 
   claim every pair in result.0 {
     any i, first in projects {
-      any j in i + 1..projects.size { identical(pair, [first, projects[j]]) }
+      any j in i + 1..projects.size {
+        can_pair(study, first, projects[j]) and identical(pair, [first, projects[j]])
+      }
     }
   }
 
@@ -156,11 +158,14 @@ pub fn compare(study: Study, today: Outcome) -> Comparison {
     }
   }
 
-  // No other score is made up, and no project is paired with itself.
+  // No other pair is scored, so none that can't be done is ever picked.
   claim if succeeds {
     every score in result.pairs {
       any i, first in projects {
-        any j in i + 1..projects.size { is_score_of(score, [first, projects[j]], study, today) }
+        any j in i + 1..projects.size {
+          can_pair(study, first, projects[j])
+            and is_score_of(score, [first, projects[j]], study, today)
+        }
       }
     }
   }
