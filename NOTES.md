@@ -3,7 +3,10 @@
 ## Open questions about the spec
 - **Is a stretch that forks one stretch?** Taken as yes. Failing cells that touch are one stretch, across the end of a reach and up both arms of a junction.
 - **Do two arms touch if the cell where they meet is healthy?** Taken as no. Cells touch only where one flows into the other, so those arms are two stretches.
-- **What counts as rescued?** Taken as the metres whose daily low goes from below the limit to at or above it, less the metres that go the other way. A change that stays on one side of the limit counts for nothing, even from 4.9 mg/L to 0.
+- **What counts as rescued?** Taken as the metres whose daily low goes from below the limit to at or above it, less the metres that go the other way. A change that stays on one side of the limit counts for nothing, even from 4.9 mg/L to 0. So a project that lifts 100 m over the limit, and takes the other 4,900 m from 4.9 to 0, is named as helping most, with only its "Lowest mg/L" to show the harm. Should it be marked, or never picked?
+- **Should a cell end at each inflow?** Taken as no, since two close inflows would then force a very short step. So with 100 m cells, a discharge at 505 m and a spring at 595 m are mixed together, and 90 m at 3 mg/L between them is reported as healthy. Likewise a headwater at 60 m wets the whole first cell.
+- **Should one impossible project stop the report?** Taken as yes. A project that leaves a reach dry has the whole run refused, even if it's over budget. It could be listed as not tried, as such a pair is.
+- **Is "m per 1,000" fine enough for every currency?** Taken as yes. It has one decimal place, so 300 m for 9,000,000 prints as 0.0. The ranking uses the exact value.
 - **Does "helps most" mean most for the money, or most in all?** Both are answered. Single projects are ranked by metres for the money, and the one or two that rescue the most metres within the budget are named.
 - **Is respiration only at night?** Taken as no. Weeds respire all day, and at night no photosynthesis makes up for it.
 - **Can a stream split as it goes down?** Taken as no. Branches only join.

@@ -21,7 +21,7 @@ The last line shows the stream as it would be after those projects. The one befo
 
     Helps most within the budget of 40,000: Plant willows + Dairy lagoon, which rescues 2,800 m for 39,000.
 
-"Rescued" is the stream whose daily low rises to the limit, less any that falls below it. Each pair that the budget covers is simulated together, since two projects may rescue the same water.
+"Rescued" is the stream whose daily low rises to the limit, less any that falls below it. Water that already fails can get worse without counting, so look at the pick with `--with` before you buy it. Each pair that the budget covers is simulated together, since two projects may rescue the same water.
 
 It exits with 0 after a report, 1 if it refuses what the file describes or what `--with` names, 2 for a wrong command line or an unreadable file, and 3 if output was lost.
 
@@ -64,15 +64,15 @@ Each cell is well mixed, and each step replaces part of it with the water from a
 - **Weeds** make oxygen in the light, and respire day and night. Shade doesn't thin them by itself, so a planting project should lower `weeds_percent` too.
 - **Waste** uses oxygen as it decays. Where there's none left, it's carried on.
 
-It's a tool for comparing projects, and hasn't been checked against a real stream. The default rates are typical ones, so adjust them until it matches a dawn reading of your own. It has no separate ammonia, floating algae or withdrawals, and depth doesn't follow flow. Long cells blur a short dip, so before you decide, halve `cell_m` and `step_s` and see that the ranking holds.
+It's a tool for comparing projects, and hasn't been checked against a real stream. The default rates are typical ones, so adjust them until it matches a dawn reading of your own. It has no separate ammonia, floating algae or withdrawals, and depth doesn't follow flow. Long cells blur a short dip, and all that enters a cell is mixed through the whole of it, so a spring can hide a discharge just above it. Before you decide, halve `cell_m` and `step_s` and see that the ranking holds.
 
 ## What's proved, and what's only tested
 These are proved for every input on which the code returns:
 - **Cells.** They cover each reach with no gap or overlap, and each flows into the one below it. A cell's volume is its length times its width and depth, and its flow is its own inflows and all that flows into it.
-- **Steps.** Cells are refused exactly when one is dry or a step would carry more water than it holds, and no plan is simulated on such cells. The cell that's blamed for a step is the one that needs the shortest. Turning a refusal into its message is only tested.
+- **Steps.** Cells are refused exactly when one is dry or a step would carry more water than it holds, and no plan is simulated on such cells. Of a plan's cells, the one that's blamed for a step needs the shortest. Choosing the plan to blame, and turning a refusal into its message, are only tested.
 - **Oxygen.** No mixing or step makes it negative. Waste decays at its full rate, or else as far as the oxygen that respiration leaves will go. What the two use is gone from the water, and apart from the trade with the air, no other is lost below 70 mg/L. These balances hold to within rounding.
 - **Mixing.** When two flows join, the warmth, waste and oxygen of the mixture are their means by flow, to within rounding. What's mixed for a cell adds up to exactly its flow. That it's the right water, and replaces the right share of the cell, is only tested.
-- **The daily cycle.** A cell's day is accepted only if each step leads to the next, and the last leads back to within 0.0000001 of the first. That such a day is found is only tested.
+- **The daily cycle.** A cell's day is accepted only if each step leads to the next, and the last leads back to within 0.0000001 of the first. That such a day is found is only tested, and a pond that drifts more slowly than that is taken as settled.
 - **Lows.** Each hour's low is the lowest of that hour's steps. The daily low is the lowest of all the steps, and so of the hours.
 - **Stretches.** Every cell below the limit is in just one stretch, and no part of a healthy cell is in any. Two that touch are in the same one, and none goes on past a healthy cell. A stretch's length and low are those of its cells. Giving each hour its own lows, naming the reaches and the table of reaches are only tested.
 - **Scores.** A plan is compared with today's stream, cell for cell, by the daily low and at the study's limit. What it rescues is the failing length today less the failing length after it, and its cost is that of its projects. Applying a project's changes is only tested, apart from leaving every length alone.
