@@ -335,3 +335,45 @@ test "the advised step is the longest that gets a report" (all_works: [Works; 4]
     expect step_advised(works_file(all_works, budget, longer)) == step
   }
 }
+
+// A shaded reach in which only mixing changes the oxygen.
+fn inert_reach(name: Str, metres: Int, into: Str? = none) -> Text {
+  "[reach {name}]\nlength_m = {metres}\nwidth_m = 4\ndepth_m = 0.5\nshade_percent = 100\n"
+    + "bed_demand_g_m2_day = 0\nreaeration_per_day = 0\n"
+    + if into is some(below) { "into = {below}\n" } else { "" }
+}
+
+fn clean_inflow(name: Str, reach: Str, flow: Int, oxygen: Str) -> Text {
+  "[inflow {name}]\nreach = {reach}\nflow_l_s = {flow}\ntemperature_c = 18\n"
+    + "oxygen_mg_l = {oxygen}\nwaste_mg_l = 0\n"
+}
+
+fn day_and_study(budget: Int?) -> Text {
+  "[day]\nsunrise = 06:00\nsunset = 20:00\nair_low_c = 16\nair_high_c = 28\n[study]\nstep_s = 600\n"
+    + if budget is some(most) { "budget = {most}\n" } else { "" }
+}
+
+// The projects add just `ranking`, under its title, to the report on the stream alone.
+fn expect_ranking(stream: Str, projects: Str, ranking: Str) {
+  title = "Projects, by stream rescued for the money (judged by the daily low)"
+  hours = run_on(stream).stdout
+  expect run_on(stream + projects) == CommandResult { stdout: "{hours}\n{title}\n{ranking}\n" }
+}
+
+test "a project that lifts 100 m and ruins 4,900 m is marked, and isn't picked" with scenarios {
+  with_tool(() => {
+    stream = day_and_study(none)
+      + inert_reach("Brook", 100, into: "Main")
+      + inert_reach("Main", 4900)
+      + clean_inflow("Spring", "Brook", 10, "4.9")
+      + clean_inflow("Outfall", "Main", 190, "4.9")
+    projects = "[project Swap]\ncost = 1000\nSpring: oxygen_mg_l = 6\nOutfall: oxygen_mg_l = 0"
+    ranking = """
+         Project   Cost  Rescued  m per 1,000  Lowest mg/L
+      1  Swap     1,000    100 m        100.0         0.30  makes 4,900 m worse that fails now
+
+      No project or pair rescues more stream than it makes worse.
+      """
+    expect_ranking(stream, projects, ranking)
+  })
+}
