@@ -236,43 +236,88 @@ fn offers_file(offers: [Offer], limit: Milligrams, budget: Price?) -> Text {
   text
 }
 
-fn metres_failing(plan: [Offer], limit: Milligrams) -> Int {
-  var level = 0, failing = 0
-  for at, metres in metres_below {
-    entering = 1000 * (plan.first_where(offer => offer.source == at)?.oxygen else oxygen_today[at])
-    level = if at == 0 { entering } else { (level + entering) / 2 }
-    if level < 1000 * limit { failing += metres }
+// The level below each inflow, in µg/L.
+fn ditch_levels(plan: [Offer]) -> List<Int> {
+  var levels = List<Int>()
+  for at, today in oxygen_today {
+    entering = 1000 * (plan.first_where(offer => offer.source == at)?.oxygen else today)
+    levels.push(if at == 0 { entering } else { (levels[at - 1] + entering) / 2 })
   }
 
-  failing
+  levels
 }
 
-// Tries every plan by hand, and expects the report to end by naming one of the best.
-fn expect_best_plan(offers: [Offer], limit: Milligrams, budget: Price?) {
-  var plans = List<(Int, Int, Text)>()
-  for i, first in offers {
-    for j in i..offers.size {
-      if first.source == offers[j].source and first.oxygen != offers[j].oxygen { continue }
-      plan: List<Offer> = if i == j { [first] } else { [first, offers[j]] }
-      rescued = metres_failing([], limit) - metres_failing(plan, limit)
-      cost = plan.sum(offer => offer.cost)
-      if rescued <= 0 or (budget is some(most) and cost > most) { continue }
-      plans.push((rescued, cost, if i == j { "P{i}" } else { "P{i} + P{j}" }))
+// A plan as it's worked out by hand. `projects` are positions in the file.
+data Tally { projects: List<Int>, cost: Int, rescued: Int, worse: Int }
+
+fn Tally.name(self) -> Text { @projects.map(at => "P{at}").join(" + ") }
+
+// Each project alone and then each pair, in the file's order.
+fn plans_among(count: Int) -> List<List<Int>> {
+  var plans = List.filled_by(count, at => List.filled(1, at))
+  for first in 0..count {
+    for second in first + 1..count { plans.push([first, second]) }
+  }
+
+  plans
+}
+
+// Returns the metres rescued and the metres made worse, from the level of each part of a stream.
+fn rescued_and_worse(lengths: [Int], today: [Int], after: [Int], limit: Int) -> (Int, Int) {
+  var rescued = 0, worse = 0
+  for at, metres in lengths {
+    if today[at] < limit { rescued += metres }
+    if after[at] < limit { rescued -= metres }
+    if today[at] < limit and after[at] + 500 <= today[at] { worse += metres }
+  }
+
+  (rescued, worse)
+}
+
+fn harm_text(plan: Tally) -> Text { "makes {plan.worse.with_commas()} m worse that fails now" }
+
+fn last_line_for(affordable: [Tally], budget: Price?) -> Text {
+  within_budget = if budget is some(most) { " within the budget of {most}" } else { "" }
+  if affordable.all(plan => plan.rescued <= 0) {
+    return "No project or pair{within_budget} leaves less of the stream failing."
+  }
+
+  best = affordable.sorted_by(plan => (plan.worse - plan.rescued, plan.cost))[0]
+  if best.worse >= best.rescued {
+    return "No project or pair{within_budget} rescues more stream than it makes worse."
+  }
+
+  "Helps most{within_budget}: {best.name()}, which rescues {best.rescued.with_commas()} m "
+    + if best.worse == 0 { "for {best.cost}." } else { "for {best.cost}, but {harm_text(best)}." }
+}
+
+// Every project is listed, every row owns up to its harm, and the last line names the best plan.
+fn expect_sound_advice(report: Str, plans: [Tally], budget: Price?) {
+  lines = report.lines()
+  for plan in plans {
+    row = lines.first_where(line => line.contains("  {plan.name()}  ")) else {
+      expect plan.projects.size == 2
+      continue
     }
+
+    expect if plan.worse > 0 { row.ends_with(harm_text(plan)) } else { not row.contains("worse") }
   }
 
-  report = report_on(offers_file(offers, limit, budget), [])
-  for at, _ in offers { expect report.contains("  P{at}  ") }
-  (most, least, _) = plans.min_by(((rescued, cost, _)) => (-rescued, cost)) else {
-    expect report.ends_with("leaves less of the stream failing.\n")
-    return
+  affordable = plans.filter(plan => not (budget is some(most) and plan.cost > most))
+  expect report.ends_with("\n{last_line_for(affordable, budget)}\n")
+}
+
+fn expect_best_plan(offers: [Offer], limit: Milligrams, budget: Price?) {
+  var plans = List<Tally>()
+  for projects in plans_among(offers.size) {
+    plan = projects.map(at => offers[at])
+    if plan is [a, b] and a.source == b.source and a.oxygen != b.oxygen { continue }
+    (rescued, worse) =
+      rescued_and_worse(metres_below, ditch_levels([]), ditch_levels(plan), 1000 * limit)
+    plans.push(Tally { projects, cost: plan.sum(offer => offer.cost), rescued, worse })
   }
 
-  expect plans.any(
-    ((rescued, cost, name)) => rescued == most
-      and cost == least
-      and report.ends_with(": {name}, which rescues {most.with_commas()} m for {least}.\n")
-  )
+  expect_sound_advice(report_on(offers_file(offers, limit, budget), []), plans, budget)
 }
 
 test "the pick is the best of every project and pair" (
@@ -376,4 +421,77 @@ test "a project that lifts 100 m and ruins 4,900 m is marked, and isn't picked" 
       """
     expect_ranking(stream, projects, ranking)
   })
+}
+
+fn arm(name: Str, metres: Int, oxygen: Str) -> Text {
+  inert_reach(name, metres, into: "Main") + clean_inflow("{name} spring", name, 10, oxygen)
+}
+
+// Arms flow into a river that's too large for them to make it fail.
+fn river(budget: Int?) -> Text {
+  day_and_study(budget) + inert_reach("Main", 100) + clean_inflow("River", "Main", 200, "9")
+}
+
+// These lie on each side of the limit of 5 mg/L, and of a fall of 0.5.
+table Spring  | level: Int | oxygen: Str {
+  dead        | 300        | "0.3"
+  poor        | 4000       | "4"
+  less_poor   | 4001       | "4.001"
+  half_short  | 4500       | "4.5"
+  just_short  | 4999       | "4.999"
+  just_enough | 5000       | "5"
+  good        | 6000       | "6"
+}
+
+type Fifties = Int where 1 <= it <= 6
+data Arm { fifties: Fifties, spring: Spring }
+
+// A project that may help some arms at the expense of others.
+data Trade { springs: [Spring?; 4], cost: Price }
+
+fn Trade.clashes_with(self, other: Trade) -> Bool {
+  for at, spring in @springs {
+    if spring is some(mine) and other.springs[at] is some(theirs) and mine != theirs { return true }
+  }
+
+  false
+}
+
+fn trades_file(arms: [Arm], trades: [Trade], budget: Price?) -> Text {
+  var text = river(budget)
+  for at, drawn in arms {
+    text += arm("Arm{at}", 50 * drawn.fifties, drawn.spring.oxygen)
+  }
+
+  for number, trade in trades {
+    // The river's line changes nothing, but a project has to have one.
+    text += "[project P{number}]\ncost = {trade.cost}\nRiver: oxygen_mg_l = 9\n"
+    for at, spring in trade.springs {
+      if spring is some(new) { text += "Arm{at} spring: oxygen_mg_l = {new.oxygen}\n" }
+    }
+  }
+
+  text
+}
+
+test "harm to failing water is always shown, and weighed against the rescue" (
+  arms: [Arm; 4],
+  trades: [Trade; 4],
+  budget: Price?,
+) {
+  lengths = arms.map(drawn => 50 * drawn.fifties)
+  today = arms.map(drawn => drawn.spring.level)
+  var plans = List<Tally>()
+  for projects in plans_among(trades.size) {
+    plan = projects.map(at => trades[at])
+    if plan is [a, b] and a.clashes_with(b) { continue }
+    after = List.filled_by(arms.size, at => {
+      plan.filter_map(trade => trade.springs[at]).first()?.level else today[at]
+    })
+
+    (rescued, worse) = rescued_and_worse(lengths, today, after, 5000)
+    plans.push(Tally { projects, cost: plan.sum(trade => trade.cost), rescued, worse })
+  }
+
+  expect_sound_advice(report_on(trades_file(arms, trades, budget), []), plans, budget)
 }
