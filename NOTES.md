@@ -3,7 +3,6 @@
 ## Open questions about the spec
 - **Is a stretch that forks one stretch?** Taken as yes. Failing cells that touch are one stretch, across the end of a reach and up both arms of a junction.
 - **Do two arms touch if the cell where they meet is healthy?** Taken as no. Cells touch only where one flows into the other, so those arms are two stretches.
-- **What counts as rescued?** Taken as the metres whose daily low goes from below the limit to at or above it, less the metres that go the other way. A change that stays on one side of the limit counts for nothing, even from 4.9 mg/L to 0. So a project that lifts 100 m over the limit, and takes the other 4,900 m from 4.9 to 0, is named as helping most, with only its "Lowest mg/L" to show the harm. Should it be marked, or never picked?
 - **Should a cell end at each inflow?** Taken as no, since two close inflows would then force a very short step. So with 100 m cells, a discharge at 505 m and a spring at 595 m are mixed together, and 90 m at 3 mg/L between them is reported as healthy. Likewise a headwater at 60 m wets the whole first cell.
 - **Should one impossible project stop the report?** Taken as yes. A project that leaves a reach dry has the whole run refused, even if it's over budget. It could be listed as not tried, as such a pair is.
 - **Is "m per 1,000" fine enough for every currency?** Taken as yes. It has one decimal place, so 300 m for 9,000,000 prints as 0.0. The ranking uses the exact value.
@@ -18,6 +17,9 @@
 4. Every failing cell is reported, no healthy cell is, and failing cells that touch are one stretch.
 5. Projects are judged by the daily low, so a good afternoon never hides a bad dawn.
 6. A project that rescues more for the money is never ranked below one that rescues less, and we're never told to buy what we can't afford.
+7. We're never told to buy a plan that makes as much stream worse as it rescues, or more.
+8. Every plan that's listed or picked says how much failing stream it makes worse, if any.
+9. No affordable plan that was tried beats the pick on metres rescued less metres made worse.
 
 ## Other rules that a user would notice
 - Oxygen is compared with the limit to the nearest 0.001 mg/L, and a cell that's exactly at the limit passes. It's printed rounded down.
@@ -26,7 +28,9 @@
 - Oxygen above 70 mg/L bubbles off.
 - Of two projects with the same value for money, the larger rescue ranks first, and then the one that's first in the file. A free project that rescues anything comes before all that cost money.
 - Projects that rescue nothing come last, the least harmful first and then the cheapest. They're never recommended.
-- A project that's over budget is still ranked, and is marked.
+- A project that's over budget is still ranked, and is marked. A plan's remarks come in this order, joined by "; ": over budget, what it makes fail, and what it makes worse.
+- Of plans that tie for the pick and cost the same, a single project comes before a pair, and then the first in the file.
+- If nothing is picked though an affordable plan rescues stream, the last line says that none "rescues more stream than it makes worse". Otherwise it says that none "leaves less of the stream failing".
 - Two projects aren't paired if they set the same key to different values, or would together leave a reach dry. The report says so. It lists only the five pairs that rescue most.
 - If the step is too long for any project or pair that's tried, or one project leaves a reach dry, the whole run is refused, and the message names it. The plan that's named for a step is the one that needs the shortest, so the advised step suits them all. With `--with`, only that plan is tried.
 - A cell that's too still to settle into a daily cycle in 100 simulated years is refused.

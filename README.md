@@ -21,7 +21,11 @@ The last line shows the stream as it would be after those projects. The one befo
 
     Helps most within the budget of 40,000: Plant willows + Dairy lagoon, which rescues 2,800 m for 39,000.
 
-"Rescued" is the stream whose daily low rises to the limit, less any that falls below it. Water that already fails can get worse without counting, so look at the pick with `--with` before you buy it. Each pair that the budget covers is simulated together, since two projects may rescue the same water.
+"Rescued" is the stream whose daily low rises to the limit, less any that falls below it. Each pair that the budget covers is simulated together, since two projects may rescue the same water.
+
+A plan, which is one project or a pair, *makes a cell worse* if the cell fails today and the plan lowers its daily low by 0.5 mg/L or more, with both lows taken to the nearest 0.001. Such a plan has a remark like "makes 200 m worse that fails now", in the tables and in the last line if it's picked. A smaller fall isn't counted, even from 0.4 mg/L to 0, so look at the pick with `--with` before you buy it. Nor is a fall in another hour, or in a cell that passes today.
+
+The pick is the affordable plan with the most metres rescued less metres made worse, and that has to be above zero. A tie goes to the cheaper plan. The tables are ordered without regard to what's made worse, so the pick may not be at the top, or among the five pairs that are listed.
 
 It exits with 0 after a report, 1 if it refuses what the file describes or what `--with` names, 2 for a wrong command line or an unreadable file, and 3 if output was lost.
 
@@ -75,12 +79,12 @@ These are proved for every input on which the code returns:
 - **The daily cycle.** A cell's day is accepted only if each step leads to the next, and the last leads back to within 0.0000001 of the first. That such a day is found is only tested, and a pond that drifts more slowly than that is taken as settled.
 - **Lows.** Each hour's low is the lowest of that hour's steps. The daily low is the lowest of all the steps, and so of the hours.
 - **Stretches.** Every cell below the limit is in just one stretch, and no part of a healthy cell is in any. Two that touch are in the same one, and none goes on past a healthy cell. A stretch's length and low are those of its cells. Giving each hour its own lows, naming the reaches and the table of reaches are only tested.
-- **Scores.** A plan is compared with today's stream, cell for cell, by the daily low and at the study's limit. What it rescues is the failing length today less the failing length after it, and its cost is that of its projects. Applying a project's changes is only tested, apart from leaving every length alone.
+- **Scores.** A plan is compared with today's stream, cell for cell, by the daily low and at the study's limit. What it rescues is the failing length today less the failing length after it, and its cost is that of its projects. What it makes worse is the length of the cells that fail today and whose daily low falls by 0.5 mg/L or more. Applying a project's changes is only tested, apart from leaving every length alone.
 - **Pairs.** Unless the run is refused, every project is scored, and so is every pair within the budget that neither sets a key to two values nor leaves a cell dry. No other pair is. Listing those that weren't tried is only tested.
 - **The ranking.** It keeps every project, and never puts one that rescues stream below one that rescues less for the money. Ties in value go to the larger rescue. Keeping the file's order after that is only tested.
-- **The pick.** It's made from all the projects and pairs that were scored, is within the budget, rescues the most, and is the cheapest that does. One is picked whenever an affordable plan rescues anything.
+- **The pick.** It's made from all the projects and pairs that were scored, is within the budget, and rescues more stream than it makes worse. No affordable plan beats it on metres rescued less metres made worse, or equals it for less money. One is picked whenever an affordable plan rescues more than it makes worse. Breaking a tie in cost too is only tested.
 
-The proofs start from the study that was read, and stop before the text that's printed. Reading the file, `--with`, printing the report and the exit codes are only tested. So is it that a sound file gets a report, and not a refusal. Tests run whole files at several limits, and compare the printed pick with every plan worked out by hand.
+The proofs start from the study that was read, and stop before the text that's printed. Reading the file, `--with`, printing the report and the exit codes are only tested. So is it that a sound file gets a report, and not a refusal. Tests run whole files at several limits, and compare the printed pick, and the length that each row says it makes worse, with every plan worked out by hand.
 
 The weather and the rates are only tested too, and so is the simulation as a whole: against published saturation values, the Streeter-Phelps sag curve, a whole stream's oxygen budget, and a plain model that steps all the cells together.
 

@@ -5,7 +5,7 @@ import parallel
 import ./grid { cut, have_same_places, same_lengths_same_places }
 import ./lows { Level }
 import ./projects { Project, plan_name, stream_after }
-import ./ranking { Score, is_affordable, metres_changed }
+import ./ranking { Score, is_affordable, metres_changed, metres_worsened }
 import ./study { Outcome, Study, is_cut_for }
 
 // Two projects that can't both be done.
@@ -32,6 +32,24 @@ spec fn fails_at(outcome: Outcome, at: Int, limit: Level) -> Bool {
   outcome.lows.get(at) is some(lows) and lows.daily < limit
 }
 
+// The metres that fail today, and whose daily low the plan lowers by 0.5 mg/L or more.
+spec fn metres_made_worse(today: Outcome, after: Outcome, limit: Level) -> Int {
+  range_list(0, today.cells.size)
+    .sum(at => if fails_at(today, at, limit) and fall_at(today, after, at) >= 500 {
+      Int(today.cells[at].length)
+    } else {
+      0
+    })
+}
+
+spec fn fall_at(today: Outcome, after: Outcome, at: Int) -> Int {
+  if today.lows.get(at) is some(was) and after.lows.get(at) is some(now) {
+    was.daily - now.daily
+  } else {
+    0
+  }
+}
+
 // The score compares the stream after the plan with the same cells today, at the study's limit.
 pub spec fn is_score_of(score: Score, plan: [Project], study: Study, today: Outcome) -> Bool {
   opaque
@@ -42,6 +60,7 @@ pub spec fn is_score_of(score: Score, plan: [Project], study: Study, today: Outc
     and score.cost == plan.sum(project => project.cost)
     and score.gained == metres_failing_only_in(today, after, study.limit)
     and score.lost == metres_failing_only_in(after, today, study.limit)
+    and score.worsened == metres_made_worse(today, after, study.limit)
     and after.lowest() returns _
     and score.lowest == after.lowest()
 }
@@ -63,12 +82,14 @@ fn score_of(study: Study, plan: [Project], today: Outcome) -> Score {
   )
   gained = metres_changed(today.cells, today.lows, after.lows, study.limit)
   lost = metres_changed(today.cells, after.lows, today.lows, study.limit)
+  worsened = metres_worsened(today.cells, today.lows, after.lows, study.limit)
   proof changes_add_up(today, after, study.limit)
   Score {
     name: plan_name(plan),
     cost: plan.sum(project => project.cost),
     gained,
     lost,
+    worsened,
     lowest: after.lowest(),
   }
 }

@@ -11,7 +11,7 @@ fn compared(text: Str) -> Comparison {
 }
 
 fn score(name: Str, cost: Int, gained: Int, lost: Int, lowest: Int) -> Score {
-  Score { name, cost, gained, lost, lowest }
+  Score { name, cost, gained, lost, worsened: 0, lowest }
 }
 
 test "two projects can rescue together what neither does alone" {

@@ -15,6 +15,10 @@ fn value_text(score: Score) -> Text {
   (F64(score.rescued()) * 1000.0 / F64(score.cost)).to_fixed(1).with_commas()
 }
 
+fn worsened_text(score: Score) -> Text {
+  "makes {metres_text(score.worsened)} worse that fails now"
+}
+
 fn remarks(score: Score, budget: Money?) -> Text {
   var parts = List<Text>()
   if not is_affordable(score.cost, budget) { parts.push("over budget") }
@@ -22,6 +26,7 @@ fn remarks(score: Score, budget: Money?) -> Text {
     parts.push("makes {metres_text(score.lost)} fail that passes now")
   }
 
+  if score.worsened > 0 { parts.push(worsened_text(score)) }
   parts.join("; ")
 }
 
@@ -52,10 +57,18 @@ fn verdict(comparison: Comparison, budget: Money?) -> Text {
     ""
   }
 
-  best = best_buy(comparison.singles + comparison.pairs, budget)
-    else return "No project or pair{within_budget} leaves less of the stream failing.\n"
+  plans = comparison.singles + comparison.pairs
+  best = best_buy(plans, budget) else {
+    if plans.any(plan => plan.rescued() > 0 and is_affordable(plan.cost, budget)) {
+      return "No project or pair{within_budget} rescues more stream than it makes worse.\n"
+    }
+
+    return "No project or pair{within_budget} leaves less of the stream failing.\n"
+  }
+
+  caveat = if best.worsened > 0 { ", but {worsened_text(best)}" } else { "" }
   "Helps most{within_budget}: {best.name}, "
-    + "which rescues {metres_text(best.rescued())} for {best.cost.with_commas()}.\n"
+    + "which rescues {metres_text(best.rescued())} for {best.cost.with_commas()}{caveat}.\n"
 }
 
 pub fn project_report(comparison: Comparison, budget: Money?) -> Text {

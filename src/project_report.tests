@@ -1,7 +1,7 @@
 import ./comparison { Clash }
 
-fn score(name: Str, cost: Money, gained: Size, lost: Size = 0) -> Score {
-  Score { name, cost, gained, lost, lowest: 4250 }
+fn score(name: Str, cost: Money, gained: Size, lost: Size = 0, worsened: Size = 0) -> Score {
+  Score { name, cost, gained, lost, worsened, lowest: 4250 }
 }
 
 test "projects are ranked, and the best that the budget reaches is named" {
@@ -57,4 +57,14 @@ test "pairs are listed by what they rescue, and harm is shown even beside a gain
     "\n1  Mixed    9,000    700 m         77.8         4.25  makes 200 m fail "
   )
   expect report.contains("\n2  Thrifty ")
+}
+
+test "a pair that isn't listed can be picked, and its line gives its harm" {
+  var pairs = List.filled(5, score("Rough", 10, 900, worsened: 800))
+  pairs.push(score("Gentle", 10, 500, worsened: 100))
+  report = project_report(Comparison { singles: [], pairs, clashes: [] }, none)
+  expect report.count("Gentle") == 1
+  expect report.ends_with(
+    "Helps most: Gentle, which rescues 500 m for 10, but makes 100 m worse that fails now.\n"
+  )
 }

@@ -4,16 +4,23 @@ import ./lows { Level, Lows }
 
 pub type Money = Size
 
+// A smaller fall in the daily low doesn't count as making a failing cell worse.
+const harmful_fall: Level = 500
+
 // One project or two, and what they do to the stream.
 pub data Score {
   name: Text,
   cost: Money,
-  gained: Size,  // metres that failed, and now stay at or above the limit all day
-  lost: Size,    // metres that passed, and now fail
+  gained: Size,    // metres that failed, and now stay at or above the limit all day
+  lost: Size,      // metres that passed, and now fail
+  worsened: Size,  // metres that failed, and now have a daily low that's lower by a harmful fall
   lowest: Level,
 }
 
 pub fn Score.rescued(self) -> Int { @gained - @lost }
+
+// What the pick is judged by. The tables go by the rescue alone.
+fn Score.benefit(self) -> Int { @rescued() - @worsened }
 
 // Returns the metres of the cells that fail at some time in `failing`, and at no time in `passing`.
 pub fn metres_changed(cells: [Cell], failing: [Lows], passing: [Lows], limit: Level) -> Size {
@@ -33,8 +40,31 @@ pub fn metres_changed(cells: [Cell], failing: [Lows], passing: [Lows], limit: Le
   metres
 }
 
+// Returns the metres of the cells that fail `today`, and whose daily low is harmfully lower
+// `after`.
+pub fn metres_worsened(cells: [Cell], today: [Lows], after: [Lows], limit: Level) -> Size {
+  require today.size == cells.size, after.size == cells.size
+  claim result == range_list(0, cells.size).sum(at => {
+    if after[at].daily + 500 <= today[at].daily < limit { cells[at].length } else { 0 }
+  })
+
+  // No gain elsewhere hides the harm to a cell.
+  claim every at, cell in cells {
+    if after[at].daily + 500 <= today[at].daily < limit { result >= cell.length }
+  }
+
+  var metres = 0
+  for at, cell in cells {
+    if today[at].daily < limit and today[at].daily - after[at].daily >= harmful_fall {
+      metres += cell.length
+    }
+  }
+
+  metres
+}
+
 // Whether `a` rescues more than `b`, or as much for less.
-fn helps_more(a: Score, b: Score) -> Bool {
+fn rescues_more(a: Score, b: Score) -> Bool {
   a.rescued() > b.rescued() or (a.rescued() == b.rescued() and a.cost < b.cost)
 }
 
@@ -42,10 +72,10 @@ fn helps_more(a: Score, b: Score) -> Bool {
 // ratio says nothing about a project that rescues nothing, where a higher cost would only hide
 // harm.
 fn is_better_value(a: Score, b: Score) -> Bool {
-  if a.rescued() <= 0 or b.rescued() <= 0 { return helps_more(a, b) }
+  if a.rescued() <= 0 or b.rescued() <= 0 { return rescues_more(a, b) }
   a_value = i128(a.rescued()) * i128(b.cost)
   b_value = i128(b.rescued()) * i128(a.cost)
-  a_value > b_value or (a_value == b_value and helps_more(a, b))
+  a_value > b_value or (a_value == b_value and rescues_more(a, b))
 }
 
 // `a` rescues more than `b`, or as much for no more money.
@@ -94,26 +124,41 @@ pub fn is_affordable(cost: Money, budget: Money?) -> Bool {
   if budget is some(most) { cost <= most } else { true }
 }
 
-spec fn is_worth_buying(score: Score, budget: Money?) -> Bool {
-  score.gained > score.lost and not (budget is some(most) and score.cost > most)
+// Whether `a` has more benefit than `b`, or as much for less.
+fn helps_more(a: Score, b: Score) -> Bool {
+  a.benefit() > b.benefit() or (a.benefit() == b.benefit() and a.cost < b.cost)
 }
 
-// Returns the affordable plan that rescues most, or none if no such plan rescues anything.
+spec fn is_within(score: Score, budget: Money?) -> Bool {
+  not (budget is some(most) and score.cost > most)
+}
+
+// The metres rescued less the metres made worse.
+spec fn net_metres(score: Score) -> Int { score.gained - score.lost - score.worsened }
+
+// Returns the affordable plan with the most benefit, or none if no such plan has any.
 pub fn best_buy(scores: [Score], budget: Money?) -> Score? {
-  claim (result is not none) == any score in scores { is_worth_buying(score, budget) }
-  claim if result is some(best) { scores.has(best) and is_worth_buying(best, budget) }
+  claim (result is not none)
+    == any score in scores { is_within(score, budget) and net_metres(score) > 0 }
+
+  // We're never told to buy what we can't afford, or what harms as much stream as it helps.
+  claim if result is some(best) {
+    scores.has(best) and is_within(best, budget) and best.lost + best.worsened < best.gained
+  }
+
+  // No affordable plan does better, or as well for less.
   claim if result is some(best) {
     every other in scores {
-      if is_worth_buying(other, budget) {
-        other.rescued() <= best.rescued()
-          and if other.rescued() == best.rescued() { best.cost <= other.cost }
+      if is_within(other, budget) {
+        net_metres(other) <= net_metres(best)
+          and if net_metres(other) == net_metres(best) { best.cost <= other.cost }
       }
     }
   }
 
   var best: Score? = none
   for score in scores {
-    if score.rescued() <= 0 or not is_affordable(score.cost, budget) { continue }
+    if score.benefit() <= 0 or not is_affordable(score.cost, budget) { continue }
     if best is some(leader) and not helps_more(score, leader) { continue }
     best = score
   }

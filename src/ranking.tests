@@ -2,8 +2,8 @@ import ./grid { cut }
 import ./samples { clean, fork }
 import ./water { Water }
 
-fn score(name: Str, rescued: Int, cost: Money) -> Score {
-  Score { name, cost, gained: max(rescued, 0), lost: max(-rescued, 0), lowest: 0 }
+fn score(name: Str, rescued: Int, cost: Money, worsened: Size = 0) -> Score {
+  Score { name, cost, gained: max(rescued, 0), lost: max(-rescued, 0), worsened, lowest: 0 }
 }
 
 fn names(scores: [Score]) -> Text { scores.map(found => found.name).join(" ") }
@@ -23,6 +23,21 @@ test "a good afternoon doesn't hide a bad dawn" {
   expect metres_changed(cells, days(4.0, 4.0), days(4.9, 14.0), 5000) == 0
   expect metres_changed(cells, days(4.0, 4.0), days(5.0, 5.0), 5000) == 650
   expect metres_changed(cells, days(5.0, 5.0), days(9.0, 9.0), 5000) == 0
+}
+
+test "only a fall of 0.5 in the daily low of a failing cell makes it worse" {
+  cells = cut(fork(), 100)
+  expect metres_worsened(cells, days(4.5, 9.0), days(4.0, 14.0), 5000) == 650
+  expect metres_worsened(cells, days(4.5, 9.0), days(4.001, 9.0), 5000) == 0
+  expect metres_worsened(cells, days(5.0, 9.0), days(0.0, 9.0), 5000) == 0
+  expect metres_worsened(cells, days(0.499, 9.0), days(0.0, 9.0), 5000) == 0
+
+  // Each low is rounded before they're compared.
+  expect metres_worsened(cells, days(4.4996, 9.0), days(4.0004, 9.0), 5000) == 650
+
+  // A fall in another hour counts only once that hour has the day's low.
+  expect metres_worsened(cells, days(3.0, 4.9), days(3.0, 3.1), 5000) == 0
+  expect metres_worsened(cells, days(3.0, 4.9), days(9.0, 2.5), 5000) == 650
 }
 
 test "free comes first, a tie goes to the larger rescue, and harm comes last" {
@@ -53,4 +68,17 @@ test "the best buy is the largest rescue that the budget reaches" {
   expect best_buy(scores, 100)?.name == "lean"
   expect best_buy(scores, 90)?.name == "lean"
   expect best_buy(scores, 89) is none
+}
+
+test "water that's made worse changes the pick, but not the order" {
+  scores = [score("rough", 900, 10, worsened: 401), score("gentle", 500, 10)]
+  expect best_buy(scores, none)?.name == "gentle"
+  expect names(by_value(scores)) == "rough gentle"
+  expect names(by_rescue(scores)) == "rough gentle"
+}
+
+test "of plans with the same benefit and cost, the first is picked" {
+  scores = [score("small", 500, 10), score("large", 900, 10, worsened: 400)]
+  expect best_buy(scores, none)?.name == "small"
+  expect best_buy(scores.reversed(), none)?.name == "large"
 }
