@@ -495,3 +495,119 @@ test "harm to failing water is always shown, and weighed against the rescue" (
 
   expect_sound_advice(report_on(trades_file(arms, trades, budget), []), plans, budget)
 }
+
+test "a fall of 0.5 mg/L is marked, but not a smaller one or one in healthy water" with scenarios {
+  with_tool(() => {
+    stream = river(1000) + arm("East", 500, "4") + arm("West", 200, "4.5") + arm("North", 300, "8")
+    projects = """
+      [project Half]
+      cost = 900
+      East spring: oxygen_mg_l = 6
+      West spring: oxygen_mg_l = 4
+      [project Just under]
+      cost = 1000
+      East spring: oxygen_mg_l = 6
+      West spring: oxygen_mg_l = 4.001
+      North spring: oxygen_mg_l = 5
+      """
+    ranking = """
+         Project      Cost  Rescued  m per 1,000  Lowest mg/L
+      1  Half          900    500 m        555.6         4.00  makes 200 m worse that fails now
+      2  Just under  1,000    500 m        500.0         4.00
+
+      Helps most within the budget of 1,000: Just under, which rescues 500 m for 1,000.
+      """
+    expect_ranking(stream, projects, ranking)
+  })
+}
+
+// Big rescues 1,000 m and makes West worse. Small rescues 700 m and does no harm.
+fn expect_big_or_small(west_metres: Int, last_line: Str) {
+  arms = arm("East", 1000, "4") + arm("West", west_metres, "4.5") + arm("North", 700, "4")
+  projects = """
+    [project Big]
+    cost = 5000
+    East spring: oxygen_mg_l = 6
+    West spring: oxygen_mg_l = 3
+    [project Small]
+    cost = 4000
+    North spring: oxygen_mg_l = 6
+    """
+  ranking = """
+       Project   Cost  Rescued  m per 1,000  Lowest mg/L
+    1  Big      5,000  1,000 m        200.0         3.00  makes {west_metres} m worse that fails now
+    2  Small    4,000    700 m        175.0         4.00
+
+    Helps most within the budget of 5,000: {last_line}
+    """
+  expect_ranking(river(5000) + arms, projects, ranking)
+}
+
+test "a pick that does harm says so, and a tie goes to the cheaper plan" with scenarios {
+  with_tool(() => {
+    expect_big_or_small(
+      200,
+      "Big, which rescues 1,000 m for 5,000, but makes 200 m worse that fails now.",
+    )
+    expect_big_or_small(300, "Small, which rescues 700 m for 4,000.")
+  })
+}
+
+test "harm that equals the rescue isn't picked, and is the last remark" with scenarios {
+  with_tool(() => {
+    stream = river(2000) + arm("East", 400, "4") + arm("West", 400, "4.5") + arm("North", 100, "8")
+    projects = """
+      [project Even]
+      cost = 2000
+      East spring: oxygen_mg_l = 6
+      West spring: oxygen_mg_l = 3
+      [project Dear]
+      cost = 9000
+      East spring: oxygen_mg_l = 6
+      West spring: oxygen_mg_l = 2
+      North spring: oxygen_mg_l = 4
+      """
+    remarks = "over budget; makes 100 m fail that passes now; makes 400 m worse that fails now"
+    ranking = """
+         Project   Cost  Rescued  m per 1,000  Lowest mg/L
+      1  Even     2,000    400 m        200.0         3.00  makes 400 m worse that fails now
+      2  Dear     9,000    300 m         33.3         2.00  {remarks}
+
+      No project or pair within the budget of 2,000 rescues more stream than it makes worse.
+      """
+    expect_ranking(stream, projects, ranking)
+  })
+}
+
+test "a pair can make water worse that neither project does alone" with scenarios {
+  with_tool(() => {
+    stream = river(none)
+      + arm("East", 300, "4")
+      + arm("North", 200, "4")
+      + inert_reach("West", 600, into: "Main")
+      + clean_inflow("Left", "West", 10, "4.5")
+      + clean_inflow("Right", "West", 10, "4.5")
+    projects = """
+      [project A]
+      cost = 1000
+      East spring: oxygen_mg_l = 6
+      Left: oxygen_mg_l = 3.9
+      [project B]
+      cost = 1000
+      North spring: oxygen_mg_l = 6
+      Right: oxygen_mg_l = 3.9
+      """
+    ranking = """
+         Project   Cost  Rescued  m per 1,000  Lowest mg/L
+      1  A        1,000    300 m        300.0         4.00
+      2  B        1,000    200 m        200.0         4.00
+
+      Pairs, by stream rescued (best 1 of 1 tried)
+         Project   Cost  Rescued  m per 1,000  Lowest mg/L
+      1  A + B    2,000    500 m        250.0         3.90  makes 600 m worse that fails now
+
+      Helps most: A, which rescues 300 m for 1,000.
+      """
+    expect_ranking(stream, projects, ranking)
+  })
+}

@@ -5,8 +5,27 @@ example="$(dirname "$0")/../examples/mill-creek.txt"
 
 "$PROGRAM" "$example" > out
 grep -qxF '2,800 m of 13,300 m falls below 5 mg/L at some time of day.' out
-grep -q '^1  Cut weeds ' out
-grep -qF 'Plant willows + Dairy lagoon, which rescues 2,800 m for 39,000.' out
+sed -n '/^Projects, /,$p' out > ranking
+diff - ranking <<'END'
+Projects, by stream rescued for the money (judged by the daily low)
+   Project               Cost  Rescued  m per 1,000  Lowest mg/L
+1  Cut weeds            6,000  1,600 m        266.7         4.29
+2  Plant willows       24,000  2,300 m         95.8         4.29
+3  Dairy lagoon        15,000    800 m         53.3         4.33
+4  Town riffles         9,000    300 m         33.3         4.29
+5  Upgrade the works  250,000      0 m            -         4.29  over budget
+
+Pairs, by stream rescued (best 5 of 5 tried)
+   Project                         Cost  Rescued  m per 1,000  Lowest mg/L
+1  Plant willows + Dairy lagoon  39,000  2,800 m         71.8         5.99
+2  Plant willows + Town riffles  33,000  2,300 m         69.7         4.29
+3  Cut weeds + Dairy lagoon      21,000  2,200 m        104.8         4.90
+4  Cut weeds + Town riffles      15,000  1,700 m        113.3         4.29
+5  Dairy lagoon + Town riffles   24,000    900 m         37.5         4.33
+
+Plant willows + Cut weeds wasn't tried, as both set Meadow: weeds_percent.
+Helps most within the budget of 40,000: Plant willows + Dairy lagoon, which rescues 2,800 m for 39,000.
+END
 
 "$PROGRAM" "$example" --with "Plant willows" --with "Dairy lagoon" > out
 grep -qxF 'None of the 13,300 m falls below 5 mg/L.' out
