@@ -1,14 +1,7 @@
 # Notes
 
 ## Open questions about the spec
-- **Is a stretch that forks one stretch?** Taken as yes. Failing cells that touch are one stretch, across the end of a reach and up both arms of a junction.
-- **Do two arms touch if the cell where they meet is healthy?** Taken as no. Cells touch only where one flows into the other, so those arms are two stretches.
-- **Should a cell end at each inflow?** Taken as no, since two close inflows would then force a very short step. So with 100 m cells, a discharge at 505 m and a spring at 595 m are mixed together, and 90 m at 3 mg/L between them is reported as healthy. Likewise a headwater at 60 m wets the whole first cell.
-- **Should one impossible project stop the report?** Taken as yes. A project that leaves a reach dry has the whole run refused, even if it's over budget. It could be listed as not tried, as such a pair is.
-- **Is "m per 1,000" fine enough for every currency?** Taken as yes. It has one decimal place, so 300 m for 9,000,000 prints as 0.0. The ranking uses the exact value.
-- **Does "helps most" mean most for the money, or most in all?** Both are answered. Single projects are ranked by metres for the money, and the one or two that rescue the most metres within the budget are named.
-- **Is respiration only at night?** Taken as no. Weeds respire all day, and at night no photosynthesis makes up for it.
-- **Can a stream split as it goes down?** Taken as no. Branches only join.
+None.
 
 ## Rules that must always hold
 1. A step that would carry water past a whole cell is refused, and no step is refused for that unless it would.
@@ -24,15 +17,22 @@
 ## Other rules that a user would notice
 - Oxygen is compared with the limit to the nearest 0.001 mg/L, and a cell that's exactly at the limit passes. It's printed rounded down.
 - A cell fails in an hour if it's below the limit at any step of that hour.
+- A stretch that forks is one stretch. Cells touch only where one flows into the other, so two arms that meet at a healthy cell are two.
+- Branches only join. A stream can't split as it goes down.
+- Cells don't end at inflows, since two close ones would force a very short step. So with 100 m cells, a discharge at 505 m and a spring at 595 m are mixed together, and a headwater at 60 m wets the whole first cell. README.md has to warn of this.
+- Weeds respire all day, and not only at night.
 - When oxygen runs out, respiration is served before waste.
 - Oxygen above 70 mg/L bubbles off.
+- "Helps most" is answered in both senses. Single projects are ranked by metres for the money, and the pick is the one or two that do the most in all within the budget.
+- "m per 1,000" has one decimal place, so 300 m for 9,000,000 prints as 0.0. The ranking uses the exact value.
 - Of two projects with the same value for money, the larger rescue ranks first, and then the one that's first in the file. A free project that rescues anything comes before all that cost money.
 - Projects that rescue nothing come last, the least harmful first and then the cheapest. They're never recommended.
 - A project that's over budget is still ranked, and is marked. A plan's remarks come in this order, joined by "; ": over budget, what it makes fail, and what it makes worse.
 - Of plans that tie for the pick and cost the same, a single project comes before a pair, and then the first in the file.
 - If nothing is picked though an affordable plan rescues stream, the last line says that none "rescues more stream than it makes worse". Otherwise it says that none "leaves less of the stream failing".
 - Two projects aren't paired if they set the same key to different values, or would together leave a reach dry. The report says so. It lists only the five pairs that rescue most.
-- If the step is too long for any project or pair that's tried, or one project leaves a reach dry, the whole run is refused, and the message names it. The plan that's named for a step is the one that needs the shortest, so the advised step suits them all. With `--with`, only that plan is tried.
+- A project that leaves a reach dry has the whole run refused, even if it's over budget, and the message names it.
+- If the step is too long for any project or pair that's tried, the whole run is refused, and the message names it. The plan that's named for a step is the one that needs the shortest, so the advised step suits them all. With `--with`, only that plan is tried.
 - A cell that's too still to settle into a daily cycle in 100 simulated years is refused.
 - Names are matched exactly, and can't contain `=`. Reaches and inflows share one set of names, which can't begin with `#` or `[`, or end with a lone `#`. Spaces of any kind around a name, a key or a value are ignored.
 - Lines end with LF or CR LF. Any other line break in the middle of one is refused, even in a comment.

@@ -60,6 +60,8 @@ Copy [examples/mill-creek.txt](examples/mill-creek.txt), and describe a hot, cle
 
 Rates are at 20 °C. For a project that adds water, list an inflow with a flow of 0, and have the project raise it.
 
+If your costs run to millions, give them and the budget in thousands. "m per 1,000" has one decimal place, and could otherwise print as 0.0.
+
 ## The model
 Each cell is well mixed, and each step replaces part of it with the water from above. A step that would carry water past a whole cell is refused, with the longest one that would fit. The same day repeats until the stream does too, so there are no starting values to guess.
 
