@@ -84,7 +84,7 @@ These are proved for every input on which the code returns:
 - **Scores.** A plan is compared with today's stream, cell for cell, by the daily low and at the study's limit. What it rescues is the failing length today less the failing length after it, and its cost is that of its projects. What it makes worse is the length of the cells that fail today and whose daily low falls by 0.5 mg/L or more. Applying a project's changes is only tested, apart from leaving every length alone.
 - **Pairs.** Unless the run is refused, every project is scored, and so is every pair within the budget that neither sets a key to two values nor leaves a cell dry. No other pair is. Listing those that weren't tried is only tested.
 - **The ranking.** It keeps every project, and never puts one that rescues stream below one that rescues less for the money. Ties in value go to the larger rescue. Keeping the file's order after that is only tested.
-- **The pick.** It's made from all the projects and pairs that were scored, is within the budget, and rescues more stream than it makes worse. No affordable plan beats it on metres rescued less metres made worse, or equals it for less money. One is picked whenever an affordable plan rescues more than it makes worse. Breaking a tie in cost too is only tested.
+- **The pick.** It's made from all the projects and pairs that were scored, is within the budget, and rescues more stream than it makes worse. No affordable plan beats it on metres rescued less metres made worse, or equals it for less money. One is picked whenever an affordable plan rescues more than it makes worse. Taking the first of plans that also cost the same is only tested.
 
 The proofs start from the study that was read, and stop before the text that's printed. Reading the file, `--with`, printing the report and the exit codes are only tested. So is it that a sound file gets a report, and not a refusal. Tests run whole files at several limits, and compare the printed pick, and the length that each row says it makes worse, with every plan worked out by hand.
 
