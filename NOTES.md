@@ -13,6 +13,9 @@ None.
 7. We're never told to buy a plan that makes as much stream worse as it rescues, or more.
 8. Every plan that's listed or picked says how much failing stream it makes worse, if any.
 9. No affordable plan that was tried beats the pick on metres rescued less metres made worse.
+10. A good day never hides a bad one: stream that fails under any condition is reported, and is never counted as rescued.
+11. Stream that a plan harms under any one condition always counts against it.
+12. Each condition's own failing length and lows are just what a file describing only that day would give.
 
 ## Other rules that a user would notice
 - Oxygen is compared with the limit to the nearest 0.001 mg/L, and a cell that's exactly at the limit passes. It's printed rounded down.
@@ -30,10 +33,13 @@ None.
 - A project that's over budget is still ranked, and is marked. A plan's remarks come in this order, joined by "; ": over budget, what it makes fail, and what it makes worse.
 - Of plans that tie for the pick and cost the same, a single project comes before a pair, and then the first in the file.
 - If nothing is picked though an affordable plan rescues stream, the last line says that none "rescues more stream than it makes worse". Otherwise it says that none "leaves less of the stream failing".
-- Two projects aren't paired if they set the same key to different values, or would together leave a reach dry. The report says so. It lists only the five pairs that rescue most.
-- A project that leaves a reach dry has the whole run refused, even if it's over budget, and the message names it.
-- If the step is too long for any project or pair that's tried, the whole run is refused, and the message names it. The plan that's named for a step is the one that needs the shortest, so the advised step suits them all. With `--with`, only that plan is tried.
+- Two projects aren't paired if they set the same key to different values, or would together leave a reach dry under any condition. The report says so, and names the first such condition unless it's Base. It lists only the five pairs that rescue most.
+- A project that leaves a reach dry under any condition has the whole run refused, even if it's over budget, and the message names it.
+- If the step is too long for any project or pair that's tried, under any condition, the whole run is refused. The condition and plan that are named are those that need the shortest step, so the advised step suits them all. A tie names the earlier condition. With `--with`, only that plan is tried.
+- A refusal for a dry or unsettled cell, or for the step, begins with its condition and then its plan, as in "under Drought, with Cap, ". Base isn't named. Any other condition is, even with `--under`.
+- A condition's mistake is given at its own line. If a key that it leaves to `[day]` no longer fits, as when `air_low_c` is raised above the day's `air_high_c`, the line is the condition's heading.
+- A project that overrides a condition gets its line even if it's over budget. The lines go by project and then by condition, in the file's order, and each names the project's first such key. `--with` prints none.
 - A cell that's too still to settle into a daily cycle in 100 simulated years is refused.
-- Names are matched exactly, and can't contain `=`. Reaches and inflows share one set of names, which can't begin with `#` or `[`, or end with a lone `#`. Spaces of any kind around a name, a key or a value are ignored.
+- Names are matched exactly, and can't contain `=`. Reaches and inflows share one set of names, which can't begin with `#` or `[`, or end with a lone `#`. Projects have a set of their own, and so do conditions, where only `Base` with that spelling is taken. Spaces of any kind around a name, a key or a value are ignored.
 - Lines end with LF or CR LF. Any other line break in the middle of one is refused, even in a comment.
 - An unknown or repeated key is refused. Only the first mistake in a file is reported.
