@@ -8,14 +8,16 @@ import ./stream_file { inflow_setting, reach_setting }
 
 pub type Change = reach(Size, ReachSetting) | inflow(Size, InflowSetting)
 
-// The changes are keyed by what they set, such as "Meadow: shade_percent".
-pub data Project { name: Text, cost: Money, changes: Map<Text, Change> }
+// These are keyed by what they set, such as "Meadow: shade_percent".
+pub type Changes = Map<Text, Change>
+
+pub data Project { name: Text, cost: Money, changes: Changes }
 
 pub fn read_money(entry: Entry) -> Money { entry.whole_number(0, 1_000_000_000_000) }
 
 // `setting` has the key alone, without the name of the `target` that it's for.
-fn read_change(target: Str, setting: Entry, stream: Stream) -> Change {
-  refusal = setting.mistake("a project can't set {setting.key} for {target}")
+fn read_change(kind: Str, target: Str, setting: Entry, stream: Stream) -> Change {
+  refusal = setting.mistake("a {kind} can't set {setting.key} for {target}")
   if stream.reaches.find_where(reach => reach.name == target) is some(at) {
     return :reach(at, reach_setting(setting) else fail refusal)
   }
@@ -25,18 +27,25 @@ fn read_change(target: Str, setting: Entry, stream: Stream) -> Change {
   :inflow(at, inflow_setting(setting) else fail refusal)
 }
 
-pub fn read_project(section: Section, stream: Stream) -> Project {
+// Reads the changes that a section makes. Each of its other entries has to be one of `own_keys`.
+pub fn read_changes(section: Section, own_keys: [Text], stream: Stream) -> Changes {
   var changes = Map<Text, Change>()
   for entry in section.entries {
-    if entry.key == "cost" { continue }
-    (before, some(after)) = entry.key.cut_last(':')
-      else fail entry.mistake("expected cost, or a change such as Meadow: shade_percent = 70")
+    if own_keys.has(entry.key) { continue }
+    (before, some(after)) = entry.key.cut_last(':') else fail entry.mistake(
+      "expected {own_keys.join(", ")}, or a change such as Meadow: shade_percent = 70"
+    )
     (target, key) = (unicode.trim(before), unicode.trim(after))
     label = "{target}: {key}"
     if changes.has(label) { fail entry.mistake("{label} was already given") }
-    changes[label] = read_change(target, Entry { ..entry, key }, stream)
+    changes[label] = read_change(section.kind, target, Entry { ..entry, key }, stream)
   }
 
+  changes
+}
+
+pub fn read_project(section: Section, stream: Stream) -> Project {
+  changes = read_changes(section, ["cost"], stream)
   if changes.is_empty() { fail section.mistake("this [project] changes nothing") }
   Project { name: section.name, cost: read_money(section.need("cost")), changes }
 }

@@ -47,8 +47,8 @@ pub fn read_sections(text: Str) -> List<Section> {
       section = Section { line, kind, name: unicode.trim(name else "") }
       if section.name.has('=') { fail section.mistake("a name can't contain =") }
 
-      // No line of a file refers to a project, so one may be named "#1 choice".
-      if section.kind != "project" and not is_usable_name(section.name) {
+      // No line of a file refers to a project or a condition, so one may be named "#1 choice".
+      if section.kind is not "project" | "condition" and not is_usable_name(section.name) {
         fail section.mistake("this name can't begin with # or [, or end with a lone #")
       }
 

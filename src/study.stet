@@ -1,4 +1,5 @@
 // All that one file describes, and what comes of simulating it.
+import ./conditions { Condition }
 import ./cycle { Unsettled, max_years, simulate_day }
 import ./grid { Cell, Grid, Refusal, are_apart, are_even_cuts, cut, have_same_lengths }
 import ./lows { Level, Lows }
@@ -7,11 +8,13 @@ import ./ranking { Money }
 import ./rates { Step }
 import ./sections { Mistake }
 import ./stream { Metres, Stream }
-import ./weather { Weather, seconds_per_hour }
+import ./weather { seconds_per_hour }
+
+pub type Conditions = List<Condition> where it.size > 0
 
 pub data Study {
-  weather: Weather,
-  stream: Stream,
+  stream: Stream,  // as it is under Base
+  conditions: Conditions,
   limit: Level = 5000,  // Fish run short below this.
   longest_cell: Metres = 100,
   step: Step = 60,
@@ -52,7 +55,12 @@ pub fn Study.run(self, plan: [Project]) -> Outcome {
     fail mistake_with(plan, @explain(stream, refusal))
   }
 
-  lows = simulate_day(stream, grid, @weather, day => Lows.of(day)) catch Unsettled { cell } {
+  lows = simulate_day(
+    stream,
+    grid,
+    @conditions[0].weather,
+    day => Lows.of(day),
+  ) catch Unsettled { cell } {
     message =
       "{place_of(stream, cell)} is too still to settle into a daily cycle in {max_years} years"
     fail mistake_with(plan, message)

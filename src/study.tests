@@ -1,3 +1,4 @@
+import ./conditions { base_condition }
 import ./samples { august, channel, ditch_file, inflow }
 import ./stream { Reach }
 import ./study_file { read_study }
@@ -43,7 +44,8 @@ fn pond(millilitres_per_second: Int) -> Study {
 
   var spring = inflow(0, 0)
   spring.flow = millilitres_per_second
-  Study { weather: august, stream: Stream { reaches: [reach], inflows: [spring] }, step: 3600 }
+  stream = Stream { reaches: [reach], inflows: [spring] }
+  Study { stream, conditions: [base_condition(august)], step: 3600 }
 }
 
 test "a pond gets a century to settle, and then is refused by name" {

@@ -1,6 +1,8 @@
 // Reads a whole file as a study.
-import ./projects { read_money, read_project }
-import ./sections { Mistake, Section, read_sections }
+import ./conditions { Condition, base_condition, base_name }
+import ./projects { read_changes, read_money, read_project }
+import ./sections { Entry, Mistake, Section, read_sections }
+import ./stream { Stream }
 import ./stream_file { check_names, read_stream }
 import ./study { Study }
 import ./weather { Weather, seconds_per_hour }
@@ -36,6 +38,28 @@ fn read_weather(section: Section) -> Weather {
   weather
 }
 
+const day_keys: List<Text> = [
+  "sunrise", "sunset", "air_low_c", "air_high_c", "noon_sun_w_m2", "elevation_m",
+]
+
+// Returns the [day] that a condition describes. The file's own [day] is sound, so if a key that's
+// kept from there no longer fits, the condition's heading is blamed.
+fn day_under(condition: Section, day: Section) -> Section {
+  own = condition.entries.filter(entry => day_keys.has(entry.key))
+  kept = day.entries.filter(entry => condition.find(entry.key) is none)
+  Section { ..condition, entries: own + kept.map(entry => Entry { ..entry, line: condition.line }) }
+}
+
+fn read_condition(section: Section, day: Section, stream: Stream) -> Condition {
+  if section.name == base_name {
+    fail section.mistake("{base_name} is the file as it's written, so choose another name")
+  }
+
+  if section.entries.is_empty() { fail section.mistake("this [condition] sets nothing") }
+  changes = read_changes(section, day_keys, stream)
+  Condition { name: section.name, weather: read_weather(day_under(section, day)), changes }
+}
+
 fn read_options(edit study: Study, section: Section) {
   for entry in section.entries {
     match entry.key {
@@ -56,17 +80,25 @@ fn read_options(edit study: Study, section: Section) {
 pub fn read_study(text: Str) -> Study {
   sections = read_sections(text)
   for section in sections {
-    if section.kind is not "day" | "study" | "reach" | "inflow" | "project" {
-      fail section.mistake("a heading begins with day, study, reach, inflow or project")
+    if section.kind is not "day" | "study" | "reach" | "inflow" | "project" | "condition" {
+      fail section.mistake("a heading begins with day, study, reach, inflow, project or condition")
     }
   }
 
   day = find_single(sections, "day") else fail Mistake { line: none, message: "there is no [day]" }
-  var study = Study { weather: read_weather(day), stream: read_stream(sections) }
+  var study = Study {
+    conditions: [base_condition(read_weather(day))],
+    stream: read_stream(sections),
+  }
+
   if find_single(sections, "study") is some(options) { read_options(edit study, options) }
 
   projects = sections.filter(section => section.kind == "project")
   check_names(projects)
   study.projects = projects.map(section => read_project(section, study.stream))
+
+  conditions = sections.filter(section => section.kind == "condition")
+  check_names(conditions)
+  study.conditions += conditions.map(section => read_condition(section, day, study.stream))
   study
 }
