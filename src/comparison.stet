@@ -4,7 +4,7 @@ part proofs/comparison
 import parallel
 import ./grid { cut, have_same_places, same_lengths_same_places }
 import ./lows { Level }
-import ./projects { Project, plan_name, stream_after }
+import ./projects { Project, plan_name }
 import ./ranking { Score, is_affordable, metres_changed, metres_worsened }
 import ./study { Outcome, Study, is_cut_for }
 
@@ -96,15 +96,22 @@ fn score_of(study: Study, plan: [Project], today: Outcome) -> Score {
 
 fn why_not_both(study: Study, first: Project, second: Project) -> Text? {
   claim (result is not none)
-    == (first.clash_with(second) is not none
-      or any cell in cut(stream_after(study.stream, [first, second]), study.longest_cell) {
+    == (first.clash_with(second) is not none or any condition in study.conditions {
+      any cell in cut(study.stream_under(condition, [first, second]), study.longest_cell) {
         cell.flow == 0
-      })
+      }
+    })
 
   if first.clash_with(second) is some(label) { return "both set {label}" }
-  stream = stream_after(study.stream, [first, second])
-  dry = try cut(stream, study.longest_cell).first_where(cell => cell.flow == 0)
-  "together they leave {stream.reaches[dry.reach].name} dry"
+  pair: List<Project> = [first, second]
+  for condition in study.conditions {
+    stream = study.stream_under(condition, pair)
+    dry = cut(stream, study.longest_cell).first_where(cell => cell.flow == 0) else continue
+    under = if condition.is_base() { "" } else { " under {condition.name}" }
+    return "together they leave {stream.reaches[dry.reach].name} dry{under}"
+  }
+
+  none
 }
 
 // The budget covers both, and nothing else rules them out.

@@ -80,3 +80,20 @@ test "a step that's too long only for a pair is refused too" {
 
   panic("the step was accepted")
 }
+
+test "a pair that dries the stream under any condition names the first, unless it's Base" {
+  text = drained_file.replace("at_m = 4000", "at_m = 0")
+    + "[inflow Seep]\nreach = Ditch\nflow_l_s = 1\ntemperature_c = 9\noxygen_mg_l = 9\nwaste_mg_l = 0\n"
+    + project("A", 1, "Drain: flow_l_s = 0")
+    + project("B", 1, "Spring: flow_l_s = 0")
+    + "[condition Hot]\nair_high_c = 40\n"
+    + "[condition Drought]\nSeep: flow_l_s = 0\n"
+    + "[condition Another drought]\nSeep: flow_l_s = 0\n"
+
+  found = compared(text)
+  expect found.pairs == []
+  expect found.clashes
+    == [Clash { name: "A + B", reason: "together they leave Ditch dry under Drought" }]
+  expect compared(text.replace("flow_l_s = 1\n", "flow_l_s = 0\n")).clashes
+    == [Clash { name: "A + B", reason: "together they leave Ditch dry" }]
+}

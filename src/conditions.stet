@@ -11,3 +11,5 @@ pub data Condition { name: Text, weather: Weather, changes: Changes }
 pub fn base_condition(weather: Weather) -> Condition {
   Condition { name: base_name, weather, changes: Map() }
 }
+
+pub fn Condition.is_base(self) -> Bool { @name == base_name }

@@ -31,7 +31,7 @@ fn report_on(text: Str, project_names: [Text]) -> Text {
 
   study = read_study(text)
   plan = study.plan_of(project_names)
-  if plan.is_empty() { study.check_cells(plans_compared(study)) }
+  study.check_cells(if plan.is_empty() { plans_compared(study) } else { [plan] })
   outcome = study.run(plan)
   report = stream_report(outcome, study.limit)
   if not plan.is_empty() { return "With {plan_name(plan)}:\n{report}" }

@@ -346,20 +346,23 @@ type Dimension = flow | width | depth
 type Notch = Int where 1 <= it <= 9
 data Works { dimension: Dimension, notch: Notch, cost: Price }
 
-// The ditch is one cell, which water crosses in 3,000 s today.
-fn works_file(all_works: [Works], budget: Price?, step: Int) -> Text {
+fn Works.change(self) -> Text {
+  match @dimension {
+    :flow => "Spring: flow_l_s = {@notch * 50}"
+    :width => "Ditch: width_m = {@notch}"
+    :depth => "Ditch: depth_m = 0.{@notch}"
+  }
+}
+
+// The ditch is one cell, which water crosses in 3,000 s under Base. Each of `days` is a condition.
+fn works_file(all_works: [Works], days: [Works], budget: Price?, step: Int) -> Text {
   var text = ditch_file.replace("6000", "300") + "[study]\ncell_m = 300\nstep_s = {step}\n"
   if budget is some(most) { text += "budget = {most}\n" }
   for at, works in all_works {
-    change = match works.dimension {
-      :flow => "Spring: flow_l_s = {works.notch * 50}"
-      :width => "Ditch: width_m = {works.notch}"
-      :depth => "Ditch: depth_m = 0.{works.notch}"
-    }
-
-    text += "[project P{at}]\ncost = {works.cost}\n{change}\n"
+    text += "[project P{at}]\ncost = {works.cost}\n{works.change()}\n"
   }
 
+  for at, day in days { text += "[condition C{at}]\n{day.change()}\n" }
   text
 }
 
@@ -372,13 +375,21 @@ fn step_advised(text: Str) -> Int? {
   none
 }
 
-test "the advised step is the longest that gets a report" (all_works: [Works; 4], budget: Price?) {
-  step = step_advised(works_file(all_works, budget, 3600)) else panic("an hour was accepted")
-  expect step_advised(works_file(all_works, budget, step)) is none
+fn expect_longest_step(all_works: [Works], days: [Works], budget: Price?) {
+  step = step_advised(works_file(all_works, days, budget, 3600)) else panic("an hour was accepted")
+  expect step_advised(works_file(all_works, days, budget, step)) is none
   for longer in step + 1..3600 {
     if 3600 % longer != 0 { continue }
-    expect step_advised(works_file(all_works, budget, longer)) == step
+    expect step_advised(works_file(all_works, days, budget, longer)) == step
   }
+}
+
+test "the advised step is the longest that gets a report" (all_works: [Works; 4], budget: Price?) {
+  expect_longest_step(all_works, [], budget)
+}
+
+test "the advised step suits every condition and plan" (all_works: [Works; 2], days: [Works; 2]) {
+  expect_longest_step(all_works, days, none)
 }
 
 // A shaded reach in which only mixing changes the oxygen.
@@ -609,5 +620,52 @@ test "a pair can make water worse that neither project does alone" with scenario
       Helps most: A, which rescues 300 m for 1,000.
       """
     expect_ranking(stream, projects, ranking)
+  })
+}
+
+fn refused(message: Str) -> CommandResult {
+  CommandResult { exit_code: 1, stderr: "dawn: {message}\n" }
+}
+
+fn too_long(step: Int, place: Str, advised: Int) -> Text {
+  "a step of {step} s would carry water past the whole cell at {place}. "
+    + "Set step_s to {advised} or less in [study]"
+}
+
+const brook =
+  day_and_study(none) + inert_reach("Brook", 400) + clean_inflow("Spring", "Brook", 100, "8")
+
+const floods =
+  "[condition Wet]\nSpring: flow_l_s = 400\n[condition Flood]\nSpring: flow_l_s = 1000\n"
+
+test "a refused step names the condition that needs the shortest" with scenarios {
+  with_tool(() => {
+    expect run_on(brook + floods) == refused("under Flood, " + too_long(600, "Brook 0-100 m", 200))
+
+    write_file("in", brook + floods + "[project Narrow]\ncost = 1\nBrook: width_m = 2")
+    expect run_command(each("in", "in --with Narrow"))
+      == refused("under Flood, with Narrow, " + too_long(600, "Brook 0-100 m", 100))
+
+    // This condition is no quicker than Base, so it isn't blamed.
+    expect run_on(brook.replace("= 600", "= 3600") + "[condition Hot]\nair_high_c = 40")
+      == refused(too_long(3600, "Brook 0-100 m", 1800))
+  })
+}
+
+test "a condition that dries the stream is refused, by itself or with a project" with scenarios {
+  with_tool(() => {
+    dry = "Brook 0-100 m is dry, as no inflow or reach feeds it"
+    drought = "[condition Drought]\nSpring: flow_l_s = 0\n"
+    expect run_on(brook + floods + drought) == refused("under Drought, {dry}")
+
+    cap = clean_inflow("Drain", "Brook", 5, "1") + "[project Cap]\ncost = 1\nDrain: flow_l_s = 0"
+    expect run_on(brook + drought + cap) == refused("under Drought, with Cap, {dry}")
+  })
+}
+
+test "a condition that leaves an impossible day is refused at its line" with scenarios {
+  with_tool(() => {
+    expect run_on(brook + "[condition Warm nights]\nair_low_c = 29")
+      == refused("line 21: air_high_c must be a number from 29 to 50")
   })
 }

@@ -63,18 +63,21 @@ pub fn Project.clash_with(self, other: Project) -> Text? {
   none
 }
 
+pub fn apply_changes(edit stream: Stream, changes: Changes) {
+  claim have_same_lengths(stream.reaches, (old stream).reaches)
+
+  for _, change in changes {
+    match change {
+      :reach(at, setting) => stream.reaches[at].set(setting)
+      :inflow(at, setting) => stream.inflows[at].set(setting)
+    }
+  }
+}
+
 pub fn stream_after(take stream: Stream, projects: [Project]) -> Stream {
   claim have_same_lengths(result.reaches, (old stream).reaches)
 
-  for project in projects {
-    for _, change in project.changes {
-      match change {
-        :reach(at, setting) => stream.reaches[at].set(setting)
-        :inflow(at, setting) => stream.inflows[at].set(setting)
-      }
-    }
-  }
-
+  for project in projects { apply_changes(edit stream, project.changes) }
   stream
 }
 

@@ -3,7 +3,7 @@ import ./conditions { Condition }
 import ./cycle { Unsettled, max_years, simulate_day }
 import ./grid { Cell, Grid, Refusal, are_apart, are_even_cuts, cut, have_same_lengths }
 import ./lows { Level, Lows }
-import ./projects { Project, plan_name, stream_after }
+import ./projects { Project, apply_changes, plan_name, stream_after }
 import ./ranking { Money }
 import ./rates { Step }
 import ./sections { Mistake }
@@ -38,6 +38,15 @@ pub spec fn is_cut_for(outcome: Outcome, study: Study) -> Bool {
     and are_even_cuts(outcome.cells, outcome.stream.reaches, study.longest_cell)
 }
 
+// The plan goes on top of the condition, so a project's value stands where both set a key.
+pub fn Study.stream_under(self, condition: Condition, plan: [Project]) -> Stream {
+  claim have_same_lengths(result.reaches, @stream.reaches)
+
+  var stream = @stream
+  apply_changes(edit stream, condition.changes)
+  stream_after(stream, plan)
+}
+
 // Simulates the stream as it would be after the projects in `plan`, of which there may be none.
 pub fn Study.run(self, plan: [Project]) -> Outcome {
   // What's simulated is the stream after the plan, and only with a step that fits every cell.
@@ -52,7 +61,7 @@ pub fn Study.run(self, plan: [Project]) -> Outcome {
 
   stream = stream_after(@stream, plan)
   grid = Grid(cut(stream, @longest_cell), @step) catch refusal {
-    fail mistake_with(plan, @explain(stream, refusal))
+    fail mistake_with(@conditions[0], plan, @explain(stream, refusal))
   }
 
   lows = simulate_day(
@@ -63,32 +72,34 @@ pub fn Study.run(self, plan: [Project]) -> Outcome {
   ) catch Unsettled { cell } {
     message =
       "{place_of(stream, cell)} is too still to settle into a daily cycle in {max_years} years"
-    fail mistake_with(plan, message)
+    fail mistake_with(@conditions[0], plan, message)
   }
 
   Outcome { stream, cells: grid.cells, lows }
 }
 
-// Refuses the study if `run` would refuse the cells of any of these plans. It blames the plan that
-// needs the shortest step, so that the step it advises suits them all.
+// Refuses the study if `run` would refuse the cells of any of these plans. It blames the condition
+// and the plan that need the shortest step, so that the step it advises suits them all.
 pub fn Study.check_cells(self, plans: [List<Project>]) {
-  quickest = plans.min_by(plan => @longest_step(plan)) else return
-  stream = stream_after(@stream, quickest)
+  runs = @conditions.flat_map(condition => plans.map(plan => (condition, plan)))
+  (condition, plan) = runs.min_by(run => @longest_step(run.0, run.1)) else return
+  stream = @stream_under(condition, plan)
   _ = Grid(cut(stream, @longest_cell), @step) catch refusal {
-    fail mistake_with(quickest, @explain(stream, refusal))
+    fail mistake_with(condition, plan, @explain(stream, refusal))
   }
 }
 
 // The most seconds that a step could last after the plan. No step suits a dry cell.
-fn Study.longest_step(self, plan: [Project]) -> Int {
-  cells = cut(stream_after(@stream, plan), @longest_cell)
+fn Study.longest_step(self, condition: Condition, plan: [Project]) -> Int {
+  cells = cut(@stream_under(condition, plan), @longest_cell)
   cells.map(cell => if cell.flow == 0 { 0 } else { cell.longest_step() }).min()
     else panic("a stream has a cell")
 }
 
-fn mistake_with(plan: [Project], message: Str) -> Mistake {
-  context = if plan.is_empty() { "" } else { "with {plan_name(plan)}, " }
-  Mistake { line: none, message: context + message }
+fn mistake_with(condition: Condition, plan: [Project], message: Str) -> Mistake {
+  under = if condition.is_base() { "" } else { "under {condition.name}, " }
+  after = if plan.is_empty() { "" } else { "with {plan_name(plan)}, " }
+  Mistake { line: none, message: under + after + message }
 }
 
 // Returns the projects with these names, if they can all be done together.
