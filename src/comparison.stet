@@ -4,9 +4,10 @@ part proofs/comparison
 import parallel
 import ./grid { cut, have_same_places, same_lengths_same_places }
 import ./lows { Level }
+import ./outcome { Outcome }
 import ./projects { Project, plan_name }
 import ./ranking { Score, is_affordable, metres_changed, metres_worsened }
-import ./study { Outcome, Study, is_cut_for }
+import ./study { Study, is_cut_for }
 
 // Two projects that can't both be done.
 pub data Clash { name: Text, reason: Text }
@@ -53,7 +54,7 @@ spec fn fall_at(today: Outcome, after: Outcome, at: Int) -> Int {
 // The score compares the stream after the plan with the same cells today, at the study's limit.
 pub spec fn is_score_of(score: Score, plan: [Project], study: Study, today: Outcome) -> Bool {
   opaque
-  study.run(plan) returns after
+  study.run_under(study.conditions[0], plan) returns after
     and have_same_places(after.cells, today.cells)
     and plan_name(plan) returns _
     and score.name == plan_name(plan)
@@ -70,11 +71,11 @@ fn score_of(study: Study, plan: [Project], today: Outcome) -> Score {
   claim if succeeds { is_score_of(result, plan, study, today) }
 
   // A plan is credited with just the metres by which the failing stream would shrink.
-  claim if succeeds and study.run(plan) returns after {
+  claim if succeeds and study.run_under(study.conditions[0], plan) returns after {
     result.rescued() == metres_failing(today, study.limit) - metres_failing(after, study.limit)
   }
 
-  after = study.run(plan)
+  after = study.run_under(study.conditions[0], plan)
 
   // No project can change a length, so both outcomes have the same cells.
   proof same_lengths_same_places(
@@ -167,7 +168,8 @@ pub fn plans_compared(study: Study) -> List<List<Project>> {
 // together what neither does alone.
 pub fn compare(study: Study, today: Outcome) -> Comparison {
   proved require is_cut_for(today, study)
-  proved require study.run([]) returns unchanged and identical(today, unchanged)
+  proved require study.run_under(study.conditions[0], []) returns unchanged
+    and identical(today, unchanged)
 
   // Every project is scored, and so is every pair that could be bought.
   spec projects = study.projects

@@ -7,7 +7,7 @@ fn project(name: Str, cost: Int, change: Str) -> Text {
 
 fn compared(text: Str) -> Comparison {
   study = read_study(text)
-  compare(study, study.run([]))
+  compare(study, study.run([])[0])
 }
 
 fn score(name: Str, cost: Int, gained: Int, lost: Int, lowest: Int) -> Score {
@@ -43,8 +43,8 @@ test "water that a project spoils counts against it" {
 test "weeds that lift every cell over the limit in the afternoon rescue nothing" {
   weeds = "Ditch: weeds_percent = 20"
   study = read_study(drained_file + project("A", 10, weeds))
-  expect study.run(study.projects).lows.all(lows => lows.hourly[15] >= study.limit)
-  expect compare(study, study.run([])).singles[0].gained == 0
+  expect study.run(study.projects)[0].lows.all(lows => lows.hourly[15] >= study.limit)
+  expect compare(study, study.run([])[0]).singles[0].gained == 0
 }
 
 test "a pair is tried only if the budget covers it" {

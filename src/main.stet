@@ -21,7 +21,7 @@ fn report_on(text: Str, project_names: [Text]) -> Text {
     any read_study(_) returned study { identical(compared, study) }
   }
 
-  claim before stream_report(_, limit) {
+  claim before stream_report(_, _, limit) {
     any read_study(_) returned study { limit == study.limit }
   }
 
@@ -32,11 +32,11 @@ fn report_on(text: Str, project_names: [Text]) -> Text {
   study = read_study(text)
   plan = study.plan_of(project_names)
   study.check_cells(if plan.is_empty() { plans_compared(study) } else { [plan] })
-  outcome = study.run(plan)
-  report = stream_report(outcome, study.limit)
+  outcomes = study.run(plan)
+  report = stream_report(study.conditions, outcomes, study.limit)
   if not plan.is_empty() { return "With {plan_name(plan)}:\n{report}" }
   if study.projects.is_empty() { return report }
-  "{report}\n{project_report(compare(study, outcome), study.budget)}"
+  "{report}\n{project_report(compare(study, outcomes[0]), study.budget)}"
 }
 
 fn main() -> u8 {

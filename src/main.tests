@@ -669,3 +669,109 @@ test "a condition that leaves an impossible day is refused at its line" with sce
       == refused("line 21: air_high_c must be a number from 29 to 50")
   })
 }
+
+// The list of hours, for stretches that are the same all day.
+fn all_day(stretches: [Text]) -> Text {
+  var text = "Low-oxygen stretches by hour\nHour         Length  Lowest mg/L  Stretch\n"
+  for hour in 0..24 {
+    span = "{hour.zero_pad(2)}:00-{(hour + 1).zero_pad(2)}:00"
+    for at, stretch in stretches {
+      text += "{if at == 0 { span } else { " ".repeat(span.size) }}   {stretch}\n"
+    }
+  }
+
+  text
+}
+
+test "cells that fail under different conditions are one stretch" with scenarios {
+  with_tool(() => {
+    text = day_and_study(none)
+      + inert_reach("Upper", 300, into: "Lower")
+      + inert_reach("Lower", 500)
+      + clean_inflow("Spring", "Upper", 60, "7")
+      + clean_inflow("Outfall", "Lower", 40, "7")
+      + "[condition Stale spring]\nSpring: oxygen_mg_l = 4.5\n"
+      + "[condition Spill]\nOutfall: oxygen_mg_l = 1\n"
+    expect run_on(text) == CommandResult {
+      stdout: """
+        800 m of 800 m falls below 5 mg/L at some time of day.
+
+        Reach  Length  Failing  Lowest mg/L   Hour  Warmest °C
+        Upper   300 m    300 m         4.50  00:00        18.5
+        Lower   500 m    500 m         4.60  00:00        18.7
+
+        Condition     Failing  Lowest mg/L
+        Base              0 m         7.00
+        Stale spring    300 m         4.50
+        Spill           500 m         4.60
+
+        {all_day(["800 m         4.50  Upper 0-300 m + Lower 0-500 m"])}
+        """,
+    }
+  })
+}
+
+test "a stream that's healthy under every condition still lists them" with scenarios {
+  with_tool(() => {
+    expect run_on(brook + "[condition Stale]\nSpring: oxygen_mg_l = 5").stdout.ends_with("""
+
+      Condition  Failing  Lowest mg/L
+      Base           0 m         8.00
+      Stale          0 m         5.00
+
+      """)
+  })
+}
+
+const mill_creek: Str = embed "../examples/mill-creek.txt"
+
+test "--with shows a plan's worst under a drought and a heat wave" with scenarios {
+  with_tool(() => {
+    write_file(
+      "in",
+      mill_creek.replace("[study]", "[study]\ncell_m = 250\nstep_s = 600") + """
+        [condition Drought]
+        Headwater: flow_l_s = 50
+        Dairy spring: flow_l_s = 12.5
+        [condition Heat wave]
+        air_low_c = 22
+        air_high_c = 37
+        """,
+    )
+
+    expect run_command("in --with 'Plant willows' --with 'Dairy lagoon'") == CommandResult {
+      stdout: """
+        With Plant willows + Dairy lagoon:
+        3,200 m of 13,300 m falls below 5 mg/L at some time of day.
+
+        Reach       Length  Failing  Lowest mg/L   Hour  Warmest °C
+        Woods      2,500 m      0 m         8.66  21:00        21.7
+        Meadow     4,000 m      0 m         5.69  06:00        27.0
+        Dairy Run  1,800 m    450 m         4.81  05:00        29.3
+        Town       5,000 m  2,750 m         4.72  06:00        30.2
+
+        Condition  Failing  Lowest mg/L
+        Base           0 m         6.02
+        Drought    3,200 m         4.72
+        Heat wave    750 m         4.87
+
+        Low-oxygen stretches by hour
+        Hour          Length  Lowest mg/L  Stretch
+        00:00-02:00                        none
+        02:00-03:00    225 m         4.91  Dairy Run 1,575-1,800 m
+        03:00-04:00    450 m         4.83  Dairy Run 1,350-1,800 m
+                     1,500 m         4.96  Town 3,000-4,500 m
+        04:00-05:00    450 m         4.81  Dairy Run 1,350-1,800 m
+                     2,500 m         4.84  Town 2,500-5,000 m
+        05:00-06:00    450 m         4.81  Dairy Run 1,350-1,800 m
+                     2,750 m         4.74  Town 2,250-5,000 m
+        06:00-07:00    225 m         4.82  Dairy Run 1,575-1,800 m
+                     2,750 m         4.72  Town 2,250-5,000 m
+        07:00-08:00  2,500 m         4.78  Town 2,500-5,000 m
+        08:00-09:00    250 m         4.99  Town 4,000-4,250 m
+        09:00-24:00                        none
+
+        """,
+    }
+  })
+}

@@ -1,10 +1,12 @@
 // Says where and when a stream runs short of oxygen.
 import unicode
-import ./grid { are_apart }
-import ./lows { Level }
+import ./conditions { Condition }
+import ./grid { Cell, are_apart }
+import ./lows { Level, Lows }
+import ./outcome { Outcome, worst_of }
 import ./sections { Thousandths }
 import ./stretches { Stretch, failing_stretches }
-import ./study { Outcome, place_text }
+import ./study { place_text }
 
 // Rounds down, so that 4.996 doesn't look as if it met a limit of 5.
 pub fn level_text(level: Level) -> Text { "{level / 1000}.{(level % 1000 / 10).zero_pad(2)}" }
@@ -21,6 +23,15 @@ fn stretch_columns(outcome: Outcome, stretch: Stretch) -> List<Text> {
   [metres_text(stretch.length()), level_text(stretch.lowest), places.join(" + ")]
 }
 
+fn failing_length(cells: [Cell], lows: [Lows], limit: Level) -> Int {
+  var failing = 0
+  for at, cell in cells {
+    if lows[at].daily < limit { failing += cell.length }
+  }
+
+  failing
+}
+
 fn reach_table(outcome: Outcome, limit: Level) -> Text {
   var rows: List<List<Text>> = [["Reach", "Length", "Failing", "Lowest mg/L", "Hour", "Warmest °C"]]
   var first = 0
@@ -29,18 +40,13 @@ fn reach_table(outcome: Outcome, limit: Level) -> Text {
     lows = outcome.lows[first..first + cells.size]
     first += cells.size
 
-    var failing = 0
-    for at, cell in cells {
-      if lows[at].daily < limit { failing += cell.length }
-    }
-
     worst = lows.min_by(low => low.daily) else panic("a reach has a cell")
     warmest = lows.max_by(low => low.warmest) else panic("a reach has a cell")
     hour = worst.hourly.find(worst.daily) else panic("the day's low falls in some hour")
     rows.push([
       reach.name,
       metres_text(reach.length),
-      metres_text(failing),
+      metres_text(failing_length(cells, lows, limit)),
       level_text(worst.daily),
       hour_text(hour),
       warmest.warmest.to_fixed(1),
@@ -48,6 +54,16 @@ fn reach_table(outcome: Outcome, limit: Level) -> Text {
   }
 
   unicode.format_table(rows, [:left, :right, :right, :right, :right, :right])
+}
+
+fn condition_table(conditions: [Condition], outcomes: [Outcome], limit: Level) -> Text {
+  var rows: List<List<Text>> = [["Condition", "Failing", "Lowest mg/L"]]
+  for at, outcome in outcomes {
+    failing = failing_length(outcome.cells, outcome.lows, limit)
+    rows.push([conditions[at].name, metres_text(failing), level_text(outcome.lowest())])
+  }
+
+  unicode.format_table(rows, [:left, :right, :right])
 }
 
 // Hours in a row that have no failing stretch share a line.
@@ -74,18 +90,21 @@ fn hour_table(outcome: Outcome, limit: Level) -> Text {
   unicode.format_table(rows, [:left, :right, :right])
 }
 
-pub fn stream_report(outcome: Outcome, limit: Level) -> Text {
-  proved require are_apart(outcome.cells)
+// `outcomes` has one for each condition.
+pub fn stream_report(conditions: [Condition], outcomes: [Outcome], limit: Level) -> Text {
+  proved require outcomes.size > 0 and are_apart(outcomes[0].cells)
 
+  outcome = worst_of(outcomes)
   limit_text = "{Thousandths.units(limit).text().without_trailing_zeros()} mg/L"
   failing = failing_stretches(outcome.cells, outcome.lows.map(low => low.daily), limit)
   whole = metres_text(outcome.cells.sum(cell => cell.length))
-  reaches = reach_table(outcome, limit)
+  var tables = reach_table(outcome, limit)
+  if conditions.size > 1 { tables += "\n{condition_table(conditions, outcomes, limit)}" }
   if failing.is_empty() {
-    return "None of the {whole} falls below {limit_text}.\n\n{reaches}"
+    return "None of the {whole} falls below {limit_text}.\n\n{tables}"
   }
 
   short = metres_text(failing.sum(stretch => stretch.length()))
-  "{short} of {whole} falls below {limit_text} at some time of day.\n\n{reaches}\n"
+  "{short} of {whole} falls below {limit_text} at some time of day.\n\n{tables}\n"
     + "Low-oxygen stretches by hour\n{hour_table(outcome, limit)}"
 }

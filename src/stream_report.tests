@@ -1,6 +1,6 @@
+import ./conditions { base_condition }
 import ./grid { cut }
-import ./lows { Lows }
-import ./samples { fork }
+import ./samples { august, fork }
 
 // A cell at 9 mg/L, apart from one hour.
 fn dipping(hour: Int, level: Level) -> Lows {
@@ -23,7 +23,8 @@ test "stretches are listed by hour, and named by the reaches that they run throu
     fine,
   ]
 
-  expect stream_report(Outcome { stream: fork(), cells: cut(fork(), 100), lows }, 5000) == """
+  outcome = Outcome { stream: fork(), cells: cut(fork(), 100), lows }
+  expect stream_report([base_condition(august)], [outcome], 5000) == """
     367 m of 650 m falls below 5 mg/L at some time of day.
 
     Reach  Length  Failing  Lowest mg/L   Hour  Warmest °C

@@ -3,6 +3,7 @@ import ./conditions { Condition }
 import ./cycle { Unsettled, max_years, simulate_day }
 import ./grid { Cell, Grid, Refusal, are_apart, are_even_cuts, cut, have_same_lengths }
 import ./lows { Level, Lows }
+import ./outcome { Outcome }
 import ./projects { Project, apply_changes, plan_name, stream_after }
 import ./ranking { Money }
 import ./rates { Step }
@@ -22,17 +23,8 @@ pub data Study {
   projects: List<Project> = [],
 }
 
-// A stream's cells, and the lows of each.
-pub data Outcome { stream: Stream, cells: List<Cell>, lows: List<Lows> }
-
-pub fn Outcome.lowest(self) -> Level {
-  claim every lows in @lows { result <= lows.daily }
-  claim any lows in @lows { result == lows.daily }
-
-  @lows.map(lows => lows.daily).min() else panic("a stream has a cell")
-}
-
-// Whatever plan it came from, an outcome has the study's own lengths, cut in the study's own way.
+// Whatever condition and plan it came from, an outcome has the study's own lengths, cut in the
+// study's own way.
 pub spec fn is_cut_for(outcome: Outcome, study: Study) -> Bool {
   have_same_lengths(outcome.stream.reaches, study.stream.reaches)
     and are_even_cuts(outcome.cells, outcome.stream.reaches, study.longest_cell)
@@ -48,10 +40,21 @@ pub fn Study.stream_under(self, condition: Condition, plan: [Project]) -> Stream
 }
 
 // Simulates the stream as it would be after the projects in `plan`, of which there may be none.
-pub fn Study.run(self, plan: [Project]) -> Outcome {
+// There's an outcome for each condition, in their order.
+pub fn Study.run(self, plan: [Project]) -> List<Outcome> {
+  claim if succeeds {
+    result.size == @conditions.size and every at, outcome in result {
+      @run_under(@conditions[at], plan) returns alone and identical(outcome, alone)
+    }
+  }
+
+  @conditions.map(condition => @run_under(condition, plan))
+}
+
+pub fn Study.run_under(self, condition: Condition, plan: [Project]) -> Outcome {
   // What's simulated is the stream after the plan, and only with a step that fits every cell.
   claim if succeeds {
-    identical(result.stream, stream_after(@stream, plan))
+    identical(result.stream, @stream_under(condition, plan))
       and identical(result.cells, cut(result.stream, @longest_cell))
       and is_cut_for(result, self)
       and are_apart(result.cells)
@@ -59,20 +62,16 @@ pub fn Study.run(self, plan: [Project]) -> Outcome {
       and every cell in result.cells { 0 < cell.flow and cell.flow * @step <= cell.volume }
   }
 
-  stream = stream_after(@stream, plan)
+  stream = @stream_under(condition, plan)
   grid = Grid(cut(stream, @longest_cell), @step) catch refusal {
-    fail mistake_with(@conditions[0], plan, @explain(stream, refusal))
+    fail mistake_with(condition, plan, @explain(stream, refusal))
   }
 
-  lows = simulate_day(
-    stream,
-    grid,
-    @conditions[0].weather,
-    day => Lows.of(day),
-  ) catch Unsettled { cell } {
+  weather = condition.weather
+  lows = simulate_day(stream, grid, weather, day => Lows.of(day)) catch Unsettled { cell } {
     message =
       "{place_of(stream, cell)} is too still to settle into a daily cycle in {max_years} years"
-    fail mistake_with(@conditions[0], plan, message)
+    fail mistake_with(condition, plan, message)
   }
 
   Outcome { stream, cells: grid.cells, lows }
