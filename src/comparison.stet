@@ -2,11 +2,11 @@
 part proofs/comparison
 
 import parallel
-import ./grid { cut, have_same_places, same_lengths_same_places }
+import ./grid { Cell, cut, have_same_places, same_lengths_same_places }
 import ./lows { Level }
 import ./outcome { Outcome }
 import ./projects { Project, plan_name }
-import ./ranking { Score, is_affordable, metres_changed, metres_worsened }
+import ./ranking { Score, fails_at, is_affordable, is_harmed_at, metres_changed, metres_worsened }
 import ./study { Study, is_cut_for }
 
 // Two projects that can't both be done.
@@ -14,85 +14,108 @@ pub data Clash { name: Text, reason: Text }
 
 pub data Comparison { singles: List<Score>, pairs: List<Score>, clashes: List<Clash> }
 
-// The metres whose daily low is below the limit.
-spec fn metres_failing(outcome: Outcome, limit: Level) -> Int {
-  range_list(0, outcome.cells.size)
-    .sum(at => if fails_at(outcome, at, limit) { Int(outcome.cells[at].length) } else { 0 })
+// The metres whose daily low is below the limit under any condition.
+spec fn metres_failing(cells: [Cell], outcomes: [Outcome], limit: Level) -> Int {
+  range_list(0, cells.size)
+    .sum(at => if fails_at(outcomes, at, limit) { Int(cells[at].length) } else { 0 })
 }
 
-spec fn metres_failing_only_in(outcome: Outcome, other: Outcome, limit: Level) -> Int {
-  range_list(0, outcome.cells.size)
-    .sum(at => if fails_at(outcome, at, limit) and not fails_at(other, at, limit) {
-      Int(outcome.cells[at].length)
+spec fn metres_failing_only_in(
+  cells: [Cell],
+  outcomes: [Outcome],
+  others: [Outcome],
+  limit: Level,
+) -> Int {
+  range_list(0, cells.size)
+    .sum(at => if fails_at(outcomes, at, limit) and not fails_at(others, at, limit) {
+      Int(cells[at].length)
     } else {
       0
     })
 }
 
-spec fn fails_at(outcome: Outcome, at: Int, limit: Level) -> Bool {
-  outcome.lows.get(at) is some(lows) and lows.daily < limit
-}
-
-// The metres that fail today, and whose daily low the plan lowers by 0.5 mg/L or more.
-spec fn metres_made_worse(today: Outcome, after: Outcome, limit: Level) -> Int {
-  range_list(0, today.cells.size)
-    .sum(at => if fails_at(today, at, limit) and fall_at(today, after, at) >= 500 {
-      Int(today.cells[at].length)
+// The metres that fail today, and that the plan harms under any one condition.
+spec fn metres_made_worse(cells: [Cell], today: [Outcome], after: [Outcome], limit: Level) -> Int {
+  range_list(0, cells.size)
+    .sum(at => if fails_at(today, at, limit) and is_harmed_at(today, after, at, limit) {
+      Int(cells[at].length)
     } else {
       0
     })
 }
 
-spec fn fall_at(today: Outcome, after: Outcome, at: Int) -> Int {
-  if today.lows.get(at) is some(was) and after.lows.get(at) is some(now) {
-    was.daily - now.daily
-  } else {
-    0
-  }
-}
-
-// The score compares the stream after the plan with the same cells today, at the study's limit.
-pub spec fn is_score_of(score: Score, plan: [Project], study: Study, today: Outcome) -> Bool {
+// The score compares these outcomes of the plan with today's, cell for cell.
+spec fn compares(
+  score: Score,
+  plan: [Project],
+  today: [Outcome],
+  after: [Outcome],
+  limit: Level,
+) -> Bool {
   opaque
-  study.run_under(study.conditions[0], plan) returns after
-    and have_same_places(after.cells, today.cells)
+  today.first() is some(first)
     and plan_name(plan) returns _
     and score.name == plan_name(plan)
     and score.cost == plan.sum(project => project.cost)
-    and score.gained == metres_failing_only_in(today, after, study.limit)
-    and score.lost == metres_failing_only_in(after, today, study.limit)
-    and score.worsened == metres_made_worse(today, after, study.limit)
-    and after.lowest() returns _
-    and score.lowest == after.lowest()
+    and score.gained == metres_failing_only_in(first.cells, today, after, limit)
+    and score.lost == metres_failing_only_in(first.cells, after, today, limit)
+    and score.worsened == metres_made_worse(first.cells, today, after, limit)
+    and (every outcome in after {
+      every lows in outcome.lows { score.lowest <= lows.daily }
+    })
+    and any outcome in after {
+      any lows in outcome.lows { score.lowest == lows.daily }
+    }
 }
 
-fn score_of(study: Study, plan: [Project], today: Outcome) -> Score {
-  proved require is_cut_for(today, study)
-  claim if succeeds { is_score_of(result, plan, study, today) }
+// Judges a plan by some conditions. `today` and `after` have an outcome for each.
+fn score_between(plan: [Project], today: [Outcome], after: [Outcome], limit: Level) -> Score {
+  require today.size > 0, today.size == after.size
+  spec cells = today[0].cells
+  claim compares(result, plan, today, after, limit)
 
   // A plan is credited with just the metres by which the failing stream would shrink.
-  claim if succeeds and study.run_under(study.conditions[0], plan) returns after {
-    result.rescued() == metres_failing(today, study.limit) - metres_failing(after, study.limit)
-  }
+  claim result.rescued()
+    == metres_failing(cells, today, limit) - metres_failing(cells, after, limit)
 
-  after = study.run_under(study.conditions[0], plan)
-
-  // No project can change a length, so both outcomes have the same cells.
-  proof same_lengths_same_places(
-    after.cells, after.stream.reaches, today.cells, today.stream.reaches, study.longest_cell,
-  )
-  gained = metres_changed(today.cells, today.lows, after.lows, study.limit)
-  lost = metres_changed(today.cells, after.lows, today.lows, study.limit)
-  worsened = metres_worsened(today.cells, today.lows, after.lows, study.limit)
-  proof changes_add_up(today, after, study.limit)
+  proof changes_add_up(cells, today, after, limit)
   Score {
     name: plan_name(plan),
     cost: plan.sum(project => project.cost),
-    gained,
-    lost,
-    worsened,
-    lowest: after.lowest(),
+    gained: metres_changed(today[0].cells, today, after, limit),
+    lost: metres_changed(today[0].cells, after, today, limit),
+    worsened: metres_worsened(today[0].cells, today, after, limit),
+    lowest: after.map(outcome => outcome.lowest()).min() else panic("there is a condition"),
   }
+}
+
+// The score compares the stream after the plan with the same cells today, under every condition and
+// at the study's limit.
+pub spec fn is_score_of(score: Score, plan: [Project], study: Study, today: [Outcome]) -> Bool {
+  opaque
+  study.run(plan) returns after
+    and (every a in after {
+      every b in today { have_same_places(a.cells, b.cells) }
+    })
+    and compares(score, plan, today, after, study.limit)
+}
+
+fn score_of(study: Study, plan: [Project], today: [Outcome]) -> Score {
+  proved require every outcome in today { is_cut_for(outcome, study) }
+  claim if succeeds { is_score_of(result, plan, study, today) }
+
+  after = study.run(plan)
+
+  // No condition or project can change a length, so all the outcomes have the same cells.
+  prove every a in after {
+    every b in today { have_same_places(a.cells, b.cells) }
+  } by {
+    same_lengths_same_places(
+      a.cells, a.stream.reaches, b.cells, b.stream.reaches, study.longest_cell,
+    )
+  }
+
+  score_between(plan, today, after, study.limit)
 }
 
 fn why_not_both(study: Study, first: Project, second: Project) -> Text? {
@@ -166,10 +189,9 @@ pub fn plans_compared(study: Study) -> List<List<Project>> {
 
 // A pair is simulated as one plan, since two projects may rescue the same water, or may rescue
 // together what neither does alone.
-pub fn compare(study: Study, today: Outcome) -> Comparison {
-  proved require is_cut_for(today, study)
-  proved require study.run_under(study.conditions[0], []) returns unchanged
-    and identical(today, unchanged)
+pub fn compare(study: Study, today: [Outcome]) -> Comparison {
+  proved require every outcome in today { is_cut_for(outcome, study) }
+  proved require study.run([]) returns unchanged and identical(today, unchanged)
 
   // Every project is scored, and so is every pair that could be bought.
   spec projects = study.projects

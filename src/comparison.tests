@@ -7,7 +7,7 @@ fn project(name: Str, cost: Int, change: Str) -> Text {
 
 fn compared(text: Str) -> Comparison {
   study = read_study(text)
-  compare(study, study.run([])[0])
+  compare(study, study.run([]))
 }
 
 fn score(name: Str, cost: Int, gained: Int, lost: Int, lowest: Int) -> Score {
@@ -44,7 +44,7 @@ test "weeds that lift every cell over the limit in the afternoon rescue nothing"
   weeds = "Ditch: weeds_percent = 20"
   study = read_study(drained_file + project("A", 10, weeds))
   expect study.run(study.projects)[0].lows.all(lows => lows.hourly[15] >= study.limit)
-  expect compare(study, study.run([])[0]).singles[0].gained == 0
+  expect compare(study, study.run([])).singles[0].gained == 0
 }
 
 test "a pair is tried only if the budget covers it" {
@@ -96,4 +96,25 @@ test "a pair that dries the stream under any condition names the first, unless i
     == [Clash { name: "A + B", reason: "together they leave Ditch dry under Drought" }]
   expect compared(text.replace("flow_l_s = 1\n", "flow_l_s = 0\n")).clashes
     == [Clash { name: "A + B", reason: "together they leave Ditch dry" }]
+}
+
+test "a project's value stands over a condition's, and the rest of the condition stays" {
+  found = compared(
+    drained_file
+      + project("A", 10, "Drain: oxygen_mg_l = 3")
+      + project("B", 20, "Drain: oxygen_mg_l = 5")
+      + "[condition Stale]\nSpring: oxygen_mg_l = 6\nDrain: oxygen_mg_l = 1"
+  )
+
+  // A would rescue the 2,000 m under Base alone.
+  expect found.singles == [score("A", 10, 0, 0, 4500), score("B", 20, 2000, 0, 5500)]
+}
+
+test "healthy water that a plan spoils under just one condition is lost" {
+  found = compared(
+    drained_file.replace("oxygen_mg_l = 0", "oxygen_mg_l = 3")
+      + project("A", 10, "Spring: oxygen_mg_l = 7")
+      + "[condition Spill]\nDrain: oxygen_mg_l = 1"
+  )
+  expect found.singles == [score("A", 10, 0, 2000, 4000)]
 }

@@ -36,7 +36,7 @@ fn report_on(text: Str, project_names: [Text]) -> Text {
   report = stream_report(study.conditions, outcomes, study.limit)
   if not plan.is_empty() { return "With {plan_name(plan)}:\n{report}" }
   if study.projects.is_empty() { return report }
-  "{report}\n{project_report(compare(study, outcomes[0]), study.budget)}"
+  "{report}\n{project_report(compare(study, outcomes), study.budget)}"
 }
 
 fn main() -> u8 {
