@@ -131,7 +131,10 @@ fn why_not_both(study: Study, first: Project, second: Project) -> Text? {
   for condition in study.conditions {
     stream = study.stream_under(condition, pair)
     dry = cut(stream, study.longest_cell).first_where(cell => cell.flow == 0) else continue
-    under = if condition.is_base() { "" } else { " under {condition.name}" }
+
+    // A report on one condition alone reads as if the file described no other day.
+    is_named = study.conditions.size > 1 and not condition.is_base()
+    under = if is_named { " under {condition.name}" } else { "" }
     return "together they leave {stream.reaches[dry.reach].name} dry{under}"
   }
 

@@ -5,31 +5,29 @@ import ./project_report { project_report }
 import ./projects { plan_name }
 import ./sections { Mistake }
 import ./stream_report { stream_report }
+import ./study { Study }
 import ./study_file { read_study }
 
 // Finds where and when a stream runs short of oxygen, and which projects help most.
 data Options {
   file: cli.File,        // the stream's description
   projects: List<Text>,  // show the stream as it would be after this project
+  condition: Text?,      // report on this condition alone
 }
 
-Options is cli.Cli { file as "FILE", projects as "--with PROJECT" }
+Options is cli.Cli {
+  file as "FILE", projects as "--with PROJECT", condition as "--under CONDITION"
+}
 
-fn report_on(text: Str, project_names: [Text]) -> Text {
-  // The study, the limit and the budget are the file's.
-  claim before compare(compared, _) {
-    any read_study(_) returned study { identical(compared, study) }
+fn study_report(study: Study, project_names: [Text]) -> Text {
+  // The conditions, the limit and the budget are the study's.
+  claim before compare(compared, _) { identical(compared, study) }
+  claim before stream_report(conditions, _, limit) {
+    identical(conditions, study.conditions) and limit == study.limit
   }
 
-  claim before stream_report(_, _, limit) {
-    any read_study(_) returned study { limit == study.limit }
-  }
+  claim before project_report(_, budget) { budget == study.budget }
 
-  claim before project_report(_, budget) {
-    any read_study(_) returned study { budget == study.budget }
-  }
-
-  study = read_study(text)
   plan = study.plan_of(project_names)
   study.check_cells(if plan.is_empty() { plans_compared(study) } else { [plan] })
   outcomes = study.run(plan)
@@ -39,10 +37,27 @@ fn report_on(text: Str, project_names: [Text]) -> Text {
   "{report}\n{project_report(compare(study, outcomes), study.budget)}"
 }
 
+fn report_on(text: Str, project_names: [Text], condition_name: Text? = none) -> Text {
+  // The study is the file's, and no condition is left out unless one is named.
+  claim before study_report(reported, _) {
+    any read_study(_) returned study {
+      if condition_name is some(name) {
+        study.only_under(name) returns narrowed and identical(reported, narrowed)
+      } else {
+        identical(reported, study)
+      }
+    }
+  }
+
+  study = read_study(text)
+  name = condition_name else return study_report(study, project_names)
+  "Under {name}:\n{study_report(study.only_under(name), project_names)}"
+}
+
 fn main() -> u8 {
-  options = cli.read<Options>("dawn") catch e { return cli.report(e) }
+  options = cli.read<Options>("dawn", reject_repeats: true) catch e { return cli.report(e) }
   text = io.read_text(options.file.path()) catch e { return io.report(2, "dawn: {e}") }
-  report = report_on(text, options.projects) catch Mistake { line, message } {
+  report = report_on(text, options.projects, options.condition) catch Mistake { line, message } {
     io.print_error(if line is some(n) { "dawn: line {n}: {message}" } else { "dawn: {message}" })
     return 1
   }

@@ -635,6 +635,8 @@ fn too_long(step: Int, place: Str, advised: Int) -> Text {
 const brook =
   day_and_study(none) + inert_reach("Brook", 400) + clean_inflow("Spring", "Brook", 100, "8")
 
+const drought = "[condition Drought]\nSpring: flow_l_s = 0\n"
+
 const floods =
   "[condition Wet]\nSpring: flow_l_s = 400\n[condition Flood]\nSpring: flow_l_s = 1000\n"
 
@@ -655,7 +657,6 @@ test "a refused step names the condition that needs the shortest" with scenarios
 test "a condition that dries the stream is refused, by itself or with a project" with scenarios {
   with_tool(() => {
     dry = "Brook 0-100 m is dry, as no inflow or reach feeds it"
-    drought = "[condition Drought]\nSpring: flow_l_s = 0\n"
     expect run_on(brook + floods + drought) == refused("under Drought, {dry}")
 
     cap = clean_inflow("Drain", "Brook", 5, "1") + "[project Cap]\ncost = 1\nDrain: flow_l_s = 0"
@@ -773,5 +774,109 @@ test "--with shows a plan's worst under a drought and a heat wave" with scenario
 
         """,
     }
+  })
+}
+
+fn spring_arm(name: Str, metres: Int, oxygen: Str) -> Text {
+  inert_reach(name, metres, into: "Main") + clean_inflow("{name} spring", name, 20, oxygen)
+}
+
+fn long_river(budget: Int) -> Text {
+  day_and_study(budget) + inert_reach("Main", 1000) + clean_inflow("River", "Main", 200, "8")
+}
+
+const three_arms = long_river(3000)
+  + spring_arm("East", 600, "4")
+  + spring_arm("West", 400, "4")
+  + spring_arm("North", 200, "7")
+  + clean_inflow("East drain", "East", 0, "0")
+  + """
+    [project Aerate east]
+    cost = 2000
+    East spring: oxygen_mg_l = 6
+    [project Aerate west]
+    cost = 2500
+    West spring: oxygen_mg_l = 6
+    [project Aerate north]
+    cost = 2000
+    North spring: oxygen_mg_l = 9
+    [condition Storm]
+    East drain: flow_l_s = 10
+    [condition Drought]
+    North spring: oxygen_mg_l = 3
+    West spring: oxygen_mg_l = 5
+    """
+
+test "--under works with --with" with scenarios {
+  with_tool(() => {
+    write_file("in", three_arms)
+    expect run_command("in --under Storm --with 'Aerate east'") == CommandResult {
+      stdout: """
+        Under Storm:
+        With Aerate east:
+        1,000 m of 2,200 m falls below 5 mg/L at some time of day.
+
+        Reach   Length  Failing  Lowest mg/L   Hour  Warmest °C
+        East     600 m    600 m         4.00  00:00        19.2
+        West     400 m    400 m         4.00  00:00        19.1
+        North    200 m      0 m         7.00  00:00        18.8
+        Main   1,000 m      0 m         7.18  00:00        18.5
+
+        {all_day(["600 m         4.00  East 0-600 m", "400 m         4.00  West 0-400 m"])}
+        """,
+    }
+  })
+}
+
+// The brook runs dry if both drains are closed while the spring has no flow.
+fn drained_brook(spring_flow: Int) -> Text {
+  day_and_study(none)
+    + inert_reach("Brook", 400)
+    + clean_inflow("Drain A", "Brook", 10, "1")
+    + clean_inflow("Drain B", "Brook", 10, "1")
+    + clean_inflow("Spring", "Brook", spring_flow, "8")
+    + "[project Close A]\ncost = 1000\nDrain A: flow_l_s = 0\n"
+    + "[project Close B]\ncost = 2000\nDrain B: flow_l_s = 0\n"
+}
+
+test "--under prints the report of a file that describes only that day" with scenarios {
+  with_tool(() => {
+    base = run_on(drained_brook(20)).stdout
+    expect run_command("in --under Base") == CommandResult { stdout: "Under Base:\n{base}" }
+
+    dry = run_on(drained_brook(0)).stdout
+    expect dry.contains("together they leave Brook dry.\n")
+
+    write_file("in", drained_brook(20) + drought)
+    expect run_command("in --under Base") == CommandResult { stdout: "Under Base:\n{base}" }
+    expect run_command("in --under Drought") == CommandResult { stdout: "Under Drought:\n{dry}" }
+  })
+}
+
+test "--under reads the other conditions, but checks only its own cells" with scenarios {
+  with_tool(() => {
+    write_file(
+      "in",
+      brook.replace("flow_l_s = 100", "flow_l_s = 0")
+        + floods
+        + drought
+        + "[condition Mild]\nSpring: flow_l_s = 100",
+    )
+    expect run_command("in --under Mild").exit_code == 0
+    expect run_command("in --under Wet")
+      == refused("under Wet, " + too_long(600, "Brook 0-100 m", 450))
+
+    write_file("in", brook + "[condition Idle]")
+    expect run_command("in --under Base") == refused("line 21: this [condition] sets nothing")
+  })
+}
+
+test "--under takes one name that the file has" with scenarios {
+  with_tool(() => {
+    write_file("in", three_arms)
+    expect run_command("in --under storm") == refused(`no condition is named "storm"`)
+
+    twice = run_command("in --under Storm --under {each("Storm", "Drought")}")
+    expect (twice.exit_code, twice.stdout) == (2, "")
   })
 }

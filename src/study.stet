@@ -101,6 +101,20 @@ fn mistake_with(condition: Condition, plan: [Project], message: Str) -> Mistake 
   Mistake { line: none, message: under + after + message }
 }
 
+// Returns the study with the condition of this name as its only one.
+pub fn Study.only_under(self, name: Str) -> Study {
+  claim succeeds == any condition in @conditions { condition.name == name }
+  claim if succeeds {
+    any condition in @conditions {
+      condition.name == name and identical(result, Study { ..self, conditions: [condition] })
+    }
+  }
+
+  condition = @conditions.first_where(condition => condition.name == name)
+    else fail Mistake { line: none, message: "no condition is named \"{name}\"" }
+  Study { ..self, conditions: [condition] }
+}
+
 // Returns the projects with these names, if they can all be done together.
 pub fn Study.plan_of(self, names: [Text]) -> List<Project> {
   var plan = List<Project>()
