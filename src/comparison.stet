@@ -12,7 +12,12 @@ import ./study { Study, is_cut_for }
 // Two projects that can't both be done.
 pub data Clash { name: Text, reason: Text }
 
-pub data Comparison { singles: List<Score>, pairs: List<Score>, clashes: List<Clash> }
+pub data Comparison {
+  singles: List<Score>,
+  pairs: List<Score>,
+  clashes: List<Clash>,
+  conditions: List<Text> = [],  // their names, in the order of each score's `alone`
+}
 
 // The metres whose daily low is below the limit under any condition.
 spec fn metres_failing(cells: [Cell], outcomes: [Outcome], limit: Level) -> Int {
@@ -90,7 +95,8 @@ fn score_between(plan: [Project], today: [Outcome], after: [Outcome], limit: Lev
 }
 
 // The score compares the stream after the plan with the same cells today, under every condition and
-// at the study's limit.
+// at the study's limit. Its score under one condition alone compares just that condition's
+// outcomes.
 pub spec fn is_score_of(score: Score, plan: [Project], study: Study, today: [Outcome]) -> Bool {
   opaque
   study.run(plan) returns after
@@ -98,6 +104,11 @@ pub spec fn is_score_of(score: Score, plan: [Project], study: Study, today: [Out
       every b in today { have_same_places(a.cells, b.cells) }
     })
     and compares(score, plan, today, after, study.limit)
+    and after.size == today.size
+    and score.alone.size == (if today.size > 1 { today.size } else { 0 })
+    and every day, own in score.alone {
+      compares(own, plan, today[day..day + 1], after[day..day + 1], study.limit)
+    }
 }
 
 fn score_of(study: Study, plan: [Project], today: [Outcome]) -> Score {
@@ -115,7 +126,14 @@ fn score_of(study: Study, plan: [Project], today: [Outcome]) -> Score {
     )
   }
 
-  score_between(plan, today, after, study.limit)
+  var score = score_between(plan, today, after, study.limit)
+  if today.size > 1 {
+    score.alone = List.filled_by(today.size, day => {
+      score_between(plan, today[day..day + 1], after[day..day + 1], study.limit)
+    })
+  }
+
+  score
 }
 
 fn why_not_both(study: Study, first: Project, second: Project) -> Text? {
@@ -230,5 +248,6 @@ pub fn compare(study: Study, today: [Outcome]) -> Comparison {
     singles: parallel.map(study.projects, project => score_of(study, [project], today)),
     pairs: parallel.map(pairs, pair => score_of(study, pair, today)),
     clashes,
+    conditions: study.conditions.map(condition => condition.name),
   }
 }

@@ -106,8 +106,11 @@ test "a project's value stands over a condition's, and the rest of the condition
       + "[condition Stale]\nSpring: oxygen_mg_l = 6\nDrain: oxygen_mg_l = 1"
   )
 
-  // A would rescue the 2,000 m under Base alone.
-  expect found.singles == [score("A", 10, 0, 0, 4500), score("B", 20, 2000, 0, 5500)]
+  (a, b) = (score("A", 10, 0, 0, 4500), score("B", 20, 2000, 0, 5500))
+  expect found.singles == [
+    Score { ..a, alone: [score("A", 10, 2000, 0, 6000), a] },
+    Score { ..b, alone: [score("B", 20, 2000, 0, 7000), b] },
+  ]
 }
 
 test "healthy water that a plan spoils under just one condition is lost" {
@@ -116,5 +119,6 @@ test "healthy water that a plan spoils under just one condition is lost" {
       + project("A", 10, "Spring: oxygen_mg_l = 7")
       + "[condition Spill]\nDrain: oxygen_mg_l = 1"
   )
-  expect found.singles == [score("A", 10, 0, 2000, 4000)]
+  spoilt = score("A", 10, 0, 2000, 4000)
+  expect found.singles == [Score { ..spoilt, alone: [score("A", 10, 0, 0, 5000), spoilt] }]
 }

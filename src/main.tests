@@ -880,3 +880,77 @@ test "--under takes one name that the file has" with scenarios {
     expect (twice.exit_code, twice.stdout) == (2, "")
   })
 }
+
+test "harm on a good day counts, though the cell's worst day is no worse" with scenarios {
+  with_tool(() => {
+    text = long_river(1000) + spring_arm("East", 600, "5.1") + spring_arm("West", 400, "4")
+    swap = """
+      [project Swap]
+      cost = 1000
+      West spring: oxygen_mg_l = 6
+      East spring: oxygen_mg_l = 4.9
+      [condition Drought]
+      East spring: oxygen_mg_l = 4.9
+      """
+    stretches: List<Text> = ["600 m         4.90  East 0-600 m", "400 m         4.00  West 0-400 m"]
+    expect run_on(text + swap) == CommandResult {
+      stdout: """
+        1,000 m of 2,000 m falls below 5 mg/L at some time of day.
+
+        Reach   Length  Failing  Lowest mg/L   Hour  Warmest °C
+        East     600 m    600 m         4.90  00:00        19.2
+        West     400 m    400 m         4.00  00:00        19.1
+        Main   1,000 m      0 m         7.40  00:00        18.5
+
+        Condition  Failing  Lowest mg/L
+        Base         400 m         4.00
+        Drought    1,000 m         4.00
+
+        {all_day(stretches)}
+        Projects, by stream rescued for the money (judged by the daily low)
+           Project   Cost  Rescued  m per 1,000  Lowest mg/L
+        1  Swap     1,000    400 m        400.0         4.90  makes 600 m worse that fails now
+
+        Each condition alone
+        Condition  Pick rescues  Own pick
+        Base                  -  none
+        Drought               -  Swap
+
+        No project or pair within the budget of 1,000 rescues more stream than it makes worse.
+
+        """,
+    }
+  })
+}
+
+test "a pair that dries a reach in a drought is no condition's own pick" with scenarios {
+  with_tool(() => {
+    expect run_on(drained_brook(20) + drought) == CommandResult {
+      stdout: """
+        400 m of 400 m falls below 5 mg/L at some time of day.
+
+        Reach  Length  Failing  Lowest mg/L   Hour  Warmest °C
+        Brook   400 m    400 m         1.00  00:00        19.1
+
+        Condition  Failing  Lowest mg/L
+        Base         400 m         4.50
+        Drought      400 m         1.00
+
+        {all_day(["400 m         1.00  Brook 0-400 m"])}
+        Projects, by stream rescued for the money (judged by the daily low)
+           Project   Cost  Rescued  m per 1,000  Lowest mg/L
+        1  Close A  1,000      0 m            -         1.00
+        2  Close B  2,000      0 m            -         1.00
+
+        Each condition alone
+        Condition  Pick rescues  Own pick
+        Base                  -  Close A
+        Drought               -  none
+
+        Close A + Close B wasn't tried, as together they leave Brook dry under Drought.
+        No project or pair leaves less of the stream failing.
+
+        """,
+    }
+  })
+}

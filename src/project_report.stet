@@ -50,7 +50,27 @@ fn score_table(scores: [Score], budget: Money?) -> Text {
   unicode.format_table(rows, alignments)
 }
 
+// Says what the pick does under each condition, and what that condition alone would have picked.
+fn condition_table(comparison: Comparison, budget: Money?) -> Text {
+  plans = comparison.singles + comparison.pairs
+  pick = best_buy(plans, budget)
+  var rows: List<List<Text>> = [["Condition", "Pick rescues", "Own pick"]]
+  for day, name in comparison.conditions {
+    rescued = if pick is some(best) { metres_text(best.alone[day].rescued()) } else { "-" }
+    own_pick = best_buy(plans.map(plan => plan.alone[day]), budget)
+    rows.push([name, rescued, own_pick?.name else "none"])
+  }
+
+  unicode.format_table(rows, [:left, :right])
+}
+
 fn verdict(comparison: Comparison, budget: Money?) -> Text {
+  // The pick is made from every plan, listed or not.
+  claim best_buy called
+  claim before best_buy(plans, most) {
+    identical(plans, comparison.singles + comparison.pairs) and most == budget
+  }
+
   within_budget = if budget is some(most) {
     " within the budget of {most.with_commas()}"
   } else {
@@ -72,12 +92,10 @@ fn verdict(comparison: Comparison, budget: Money?) -> Text {
 }
 
 pub fn project_report(comparison: Comparison, budget: Money?) -> Text {
-  // Every project is ranked, and the pick is made from every plan, listed or not.
+  // Every project is ranked, and the verdict is on the whole comparison.
   claim any by_value(ranked) returned _ { identical(ranked, comparison.singles) }
-  claim best_buy called
-  claim before best_buy(plans, most) {
-    identical(plans, comparison.singles + comparison.pairs) and most == budget
-  }
+  claim verdict called
+  claim before verdict(judged, most) { identical(judged, comparison) and most == budget }
 
   var report = "Projects, by stream rescued for the money (judged by the daily low)\n"
   report += score_table(by_value(comparison.singles), budget)
@@ -85,6 +103,10 @@ pub fn project_report(comparison: Comparison, budget: Money?) -> Text {
     shown = min(pairs_shown, comparison.pairs.size)
     report += "\nPairs, by stream rescued (best {shown} of {comparison.pairs.size} tried)\n"
     report += score_table(by_rescue(comparison.pairs)[..shown], budget)
+  }
+
+  if comparison.conditions.size > 1 {
+    report += "\nEach condition alone\n{condition_table(comparison, budget)}"
   }
 
   report += "\n"

@@ -68,3 +68,29 @@ test "a pair that isn't listed can be picked, and its line gives its harm" {
     "Helps most: Gentle, which rescues 500 m for 10, but makes 100 m worse that fails now.\n"
   )
 }
+
+test "a pick may lose stream under one condition, and is told from a plan of the same name" {
+  single = Score {
+    ..score("A + B", 10, 0),
+    alone: [score("A + B", 10, 700), score("A + B", 10, 0)],
+  }
+
+  pair = Score {
+    ..score("A + B", 10, 1500, worsened: 200),
+    alone: [score("A + B", 10, 0, 200), score("A + B", 10, 1500)],
+  }
+
+  comparison = Comparison {
+    singles: [single],
+    pairs: [pair],
+    clashes: [],
+    conditions: ["Base", "Hot"],
+  }
+
+  expect condition_table(comparison, none) == """
+    Condition  Pick rescues  Own pick
+    Base             -200 m  A + B
+    Hot             1,500 m  A + B
+
+    """
+}

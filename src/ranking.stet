@@ -16,6 +16,9 @@ pub data Score {
   lost: Size,      // metres that passed, and now fail under some condition
   worsened: Size,  // metres that failed, and are now harmed under some condition
   lowest: Level,
+
+  // If there are several conditions, the plan's score under each as if that were the only one.
+  alone: List<Score> = [],
 }
 
 pub fn Score.rescued(self) -> Int { @gained - @lost }
