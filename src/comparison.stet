@@ -12,11 +12,15 @@ import ./study { Study, is_cut_for }
 // Two projects that can't both be done.
 pub data Clash { name: Text, reason: Text }
 
+// A project that undoes part of a condition. `label` is the first key where it does.
+pub data Override { project: Text, condition: Text, label: Text }
+
 pub data Comparison {
   singles: List<Score>,
   pairs: List<Score>,
   clashes: List<Clash>,
   conditions: List<Text> = [],  // their names, in the order of each score's `alone`
+  overrides: List<Override> = [],
 }
 
 // The metres whose daily low is below the limit under any condition.
@@ -138,13 +142,13 @@ fn score_of(study: Study, plan: [Project], today: [Outcome]) -> Score {
 
 fn why_not_both(study: Study, first: Project, second: Project) -> Text? {
   claim (result is not none)
-    == (first.clash_with(second) is not none or any condition in study.conditions {
+    == (first.clash_with(second.changes) is not none or any condition in study.conditions {
       any cell in cut(study.stream_under(condition, [first, second]), study.longest_cell) {
         cell.flow == 0
       }
     })
 
-  if first.clash_with(second) is some(label) { return "both set {label}" }
+  if first.clash_with(second.changes) is some(label) { return "both set {label}" }
   pair: List<Project> = [first, second]
   for condition in study.conditions {
     stream = study.stream_under(condition, pair)
@@ -201,6 +205,21 @@ fn affordable_pairs(study: Study) -> (List<List<Project>>, List<Clash>) {
   (pairs, clashes)
 }
 
+fn overrides_in(study: Study) -> List<Override> {
+  // A report on one condition alone reads as if the file described no other day.
+  if study.conditions.size == 1 { return [] }
+
+  var overrides = List<Override>()
+  for project in study.projects {
+    for condition in study.conditions {
+      label = project.clash_with(condition.changes) else continue
+      overrides.push(Override { project: project.name, condition: condition.name, label })
+    }
+  }
+
+  overrides
+}
+
 // Every plan that a comparison simulates, beginning with the one that changes nothing.
 pub fn plans_compared(study: Study) -> List<List<Project>> {
   var plans: List<List<Project>> = [[]]
@@ -249,5 +268,6 @@ pub fn compare(study: Study, today: [Outcome]) -> Comparison {
     pairs: parallel.map(pairs, pair => score_of(study, pair, today)),
     clashes,
     conditions: study.conditions.map(condition => condition.name),
+    overrides: overrides_in(study),
   }
 }

@@ -954,3 +954,82 @@ test "a pair that dries a reach in a drought is no condition's own pick" with sc
     }
   })
 }
+
+test "the pick for all conditions needn't be Base's, and overriding one is noted" with scenarios {
+  with_tool(() => {
+    stretches: List<Text> = [
+      "600 m         2.66  East 0-600 m",
+      "400 m         4.00  West 0-400 m",
+      "200 m         3.00  North 0-200 m",
+    ]
+
+    expect run_on(three_arms) == CommandResult {
+      stdout: """
+        1,200 m of 2,200 m falls below 5 mg/L at some time of day.
+
+        Reach   Length  Failing  Lowest mg/L   Hour  Warmest °C
+        East     600 m    600 m         2.66  00:00        19.2
+        West     400 m    400 m         4.00  00:00        19.1
+        North    200 m    200 m         3.00  00:00        18.8
+        Main   1,000 m      0 m         7.03  00:00        18.5
+
+        Condition  Failing  Lowest mg/L
+        Base       1,000 m         4.00
+        Storm      1,000 m         2.66
+        Drought      800 m         3.00
+
+        {all_day(stretches)}
+        Projects, by stream rescued for the money (judged by the daily low)
+           Project        Cost  Rescued  m per 1,000  Lowest mg/L
+        1  Aerate west   2,500    400 m        160.0         2.66
+        2  Aerate north  2,000    200 m        100.0         2.66
+        3  Aerate east   2,000      0 m            -         3.00
+
+        Each condition alone
+        Condition  Pick rescues  Own pick
+        Base              400 m  Aerate east
+        Storm             400 m  Aerate west
+        Drought             0 m  Aerate east
+
+        Aerate west overrides Drought on West spring: oxygen_mg_l.
+        Aerate north overrides Drought on North spring: oxygen_mg_l.
+        Helps most within the budget of 3,000: Aerate west, which rescues 400 m for 2,500.
+
+        """,
+    }
+
+    expect not run_command(each("in --under Drought", "in --with 'Aerate west'")).stdout
+      .contains("overrides")
+  })
+}
+
+test "overrides go by project and then by condition, and name the project's first key" {
+  text = brook + """
+    [condition Low]
+    Spring: flow_l_s = 50
+    Spring: oxygen_mg_l = 6
+    [condition Stale]
+    Spring: oxygen_mg_l = 7
+    [project Pump]
+    cost = 1
+    Brook: shade_percent = 90
+    Spring: oxygen_mg_l = 8
+    Spring: flow_l_s = 100
+    [project Drip]
+    cost = 1
+    Spring: oxygen_mg_l = 6.0
+    Spring: flow_l_s = 60
+    [project Same]
+    cost = 1
+    Spring: flow_l_s = 50.0
+    """
+
+  expect report_on(text, []).contains("""
+
+    Pump overrides Low on Spring: oxygen_mg_l.
+    Pump overrides Stale on Spring: oxygen_mg_l.
+    Drip overrides Low on Spring: flow_l_s.
+    Drip overrides Stale on Spring: oxygen_mg_l.
+    Pump + Drip wasn't tried,
+    """)
+}

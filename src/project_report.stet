@@ -110,6 +110,10 @@ pub fn project_report(comparison: Comparison, budget: Money?) -> Text {
   }
 
   report += "\n"
+  for found in comparison.overrides {
+    report += "{found.project} overrides {found.condition} on {found.label}.\n"
+  }
+
   for clash in comparison.clashes { report += "{clash.name} wasn't tried, as {clash.reason}.\n" }
   report + verdict(comparison, budget)
 }

@@ -50,14 +50,14 @@ pub fn read_project(section: Section, stream: Stream) -> Project {
   Project { name: section.name, cost: read_money(section.need("cost")), changes }
 }
 
-// Returns something that both projects set, to different values, which makes them alternatives.
-pub fn Project.clash_with(self, other: Project) -> Text? {
+// Returns the first thing that the project sets to a different value than `others` do.
+pub fn Project.clash_with(self, others: Changes) -> Text? {
   claim (result is none) == every label, change in @changes {
-    if other.changes.get(label) is some(theirs) { theirs == change }
+    if others.get(label) is some(theirs) { theirs == change }
   }
 
   for label, change in @changes {
-    if other.changes.get(label) is some(theirs) and theirs != change { return label }
+    if others.get(label) is some(theirs) and theirs != change { return label }
   }
 
   none

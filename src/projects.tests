@@ -21,9 +21,9 @@ test "projects leave the stream as if its file had their values" {
 
 test "projects clash only if they set the same thing differently" {
   willows = project("Ditch: shade_percent = 70")
-  expect willows.clash_with(project("Ditch : shade_percent = 40")) == "Ditch: shade_percent"
-  expect willows.clash_with(project("Ditch: shade_percent = 70.0")) is none
-  expect willows.clash_with(project("Ditch: weeds_percent = 40")) is none
+  expect willows.clash_with(project("Ditch : shade_percent = 40").changes) == "Ditch: shade_percent"
+  expect willows.clash_with(project("Ditch: shade_percent = 70.0").changes) is none
+  expect willows.clash_with(project("Ditch: weeds_percent = 40").changes) is none
 }
 
 test "a project that makes no sense is refused" {

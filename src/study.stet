@@ -122,7 +122,7 @@ pub fn Study.plan_of(self, names: [Text]) -> List<Project> {
     project = @projects.first_where(project => project.name == name)
       else fail Mistake { line: none, message: "no project is named \"{name}\"" }
     for earlier in plan {
-      if earlier.clash_with(project) is some(label) {
+      if earlier.clash_with(project.changes) is some(label) {
         fail Mistake { line: none, message: "{earlier.name} and {name} both set {label}" }
       }
     }
