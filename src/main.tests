@@ -1033,3 +1033,197 @@ test "overrides go by project and then by condition, and name the project's firs
     Pump + Drip wasn't tried,
     """)
 }
+
+// Three arms each have two inflows of the same flow, so an arm's level is the mean of their oxygen.
+// Projects and conditions may both set any of the six.
+const twin_metres = [100, 200, 400]
+data Tweak { inflow: Twin, oxygen: Milligrams }
+type Twin = Int where 0 <= it < 6
+data Remedy { tweaks: [Tweak; 2], cost: Price }
+
+// A key may be given only once, so the last tweak of an inflow stands.
+fn oxygen_set(tweaks: [Tweak], inflow: Int) -> Milligrams? {
+  tweaks.last_where(tweak => tweak.inflow == inflow)?.oxygen
+}
+
+fn tweak_lines(tweaks: [Tweak]) -> Text {
+  var text = ""
+  for inflow in 0..6 {
+    text += "In{inflow}: oxygen_mg_l = {oxygen_set(tweaks, inflow) else continue}\n"
+  }
+
+  text
+}
+
+fn twins_file(base: [Milligrams], days: [[Tweak; 2]], remedies: [Remedy], budget: Price?) -> Text {
+  var text = river(budget)
+  for at, metres in twin_metres { text += inert_reach("Arm{at}", metres, into: "Main") }
+  for at, oxygen in base {
+    text += clean_inflow("In{at}", "Arm{at / 2}", 10, "{oxygen}")
+  }
+
+  for at, day in days { text += "[condition C{at + 1}]\n{tweak_lines(day)}" }
+  for at, remedy in remedies {
+    text += "[project P{at}]\ncost = {remedy.cost}\n{tweak_lines(remedy.tweaks)}"
+  }
+
+  text
+}
+
+// Each arm's level under Base and then under each other condition.
+fn twin_levels(base: [Milligrams], days: [[Tweak; 2]], plan: [Remedy]) -> List<List<Int>> {
+  List.filled_by(days.size + 1, day => {
+    var oxygen = copy base
+    if day > 0 {
+      for tweak in days[day - 1] { oxygen[tweak.inflow] = tweak.oxygen }
+    }
+
+    for remedy in plan {
+      for tweak in remedy.tweaks { oxygen[tweak.inflow] = tweak.oxygen }
+    }
+
+    List.filled_by(3, at => 500 * (oxygen[2 * at] + oxygen[2 * at + 1]))
+  })
+}
+
+fn twin_metres_failing(levels: [List<Int>]) -> Int {
+  var failing = 0
+  for at, metres in twin_metres {
+    if levels.any(day => day[at] < 5000) { failing += metres }
+  }
+
+  failing
+}
+
+// Harm is what any one condition alone would count as lost or as made worse.
+fn twin_metres_worse(today: [List<Int>], after: [List<Int>]) -> Int {
+  var worse = 0
+  for at, metres in twin_metres {
+    alone = List.filled_by(today.size, day => {
+      rescued_and_worse([metres], [today[day][at]], [after[day][at]], 5000)
+    })
+
+    if today.any(day => day[at] < 5000) and alone.any(found => found.0 < 0 or found.1 > 0) {
+      worse += metres
+    }
+  }
+
+  worse
+}
+
+fn pick_among(plans: [Tally], budget: Price?) -> Tally? {
+  plans
+    .filter(plan => plan.rescued > plan.worse and not (budget is some(most) and plan.cost > most))
+    .sorted_by(plan => (plan.worse - plan.rescued, plan.cost))
+    .first()
+}
+
+// Whether some line has just these words, however they're spaced.
+fn has_row(report: Str, row: Str) -> Bool {
+  report.lines().any(line => line.words().list() == row.words().list())
+}
+
+test "a good day hides neither a bad one nor harm, whatever the conditions and projects" (
+  base: [Milligrams; 6],
+  days: [[Tweak; 2]; 2],
+  remedies: [Remedy; 3],
+  budget: Price?,
+) {
+  today = twin_levels(base, days, [])
+  var plans = List<Tally>(), alone = List.filled(3, List<Tally>())
+  for projects in plans_among(remedies.size) {
+    plan = projects.map(at => remedies[at])
+    if plan is [a, b] and a.tweaks.any(tweak => {
+      oxygen_set(b.tweaks, tweak.inflow) is some(theirs)
+        and oxygen_set(a.tweaks, tweak.inflow) != theirs
+    }) {
+      continue
+    }
+
+    after = twin_levels(base, days, plan)
+    cost = plan.sum(remedy => remedy.cost)
+    rescued = twin_metres_failing(today) - twin_metres_failing(after)
+    plans.push(Tally { projects, cost, rescued, worse: twin_metres_worse(today, after) })
+    for day, edit own in alone {
+      (own_rescue, own_worse) = rescued_and_worse(twin_metres, today[day], after[day], 5000)
+      own.push(Tally { projects, cost, rescued: own_rescue, worse: own_worse })
+    }
+  }
+
+  report = report_on(twins_file(base, days, remedies, budget), [])
+  failing = twin_metres_failing(today)
+  expect report.starts_with(if failing == 0 { "None of the 800 m" } else { "{failing} m of 800 m" })
+  for at, metres in twin_metres {
+    expect report.count("Arm{at} 0-{metres} m")
+      == if today.any(day => day[at] < 5000) { 24 } else { 0 }
+  }
+
+  // An own pick's name would be taken for a row of the ranking.
+  (ranking, some(rest)) = report.cut_text("Each condition alone\n") else panic("no such table")
+  expect_sound_advice(ranking + (rest.cut_text("\n\n").1 else ""), plans, budget)
+
+  pick = pick_among(plans, budget)
+  for day, own in alone {
+    name = if day == 0 { "Base" } else { "C{day}" }
+    under_this = own.first_where(plan => pick is some(best) and plan.projects == best.projects)
+    rescued = if under_this is some(plan) { "{plan.rescued} m" } else { "-" }
+    expect has_row(rest, "{name} {rescued} {pick_among(own, budget)?.name() else "none"}")
+  }
+}
+
+// A day in a weedy ditch, on which the weather and the flow do matter.
+data Summer { heat: Notch, sun: Notch, flow: Notch, weeds: Notch }
+
+// A condition changes only the keys that it has.
+data Unusual { heat: Notch?, sun: Notch?, flow: Notch, weeds: Notch? }
+
+fn summer_file(summer: Summer) -> Text {
+  ditch_file
+      .replace(
+        "air_high_c = 30",
+        "air_high_c = {20 + 3 * summer.heat}\nnoon_sun_w_m2 = {summer.sun}00",
+      )
+      .replace("flow_l_s = 100", "flow_l_s = {summer.flow * 20}")
+    + "weeds_percent = {summer.weeds + 1}0\nbed_demand_g_m2_day = 4\n[study]\ncell_m = 1000\nstep_s = 1800\n"
+    + "[project Cut]\ncost = 2\nDitch: weeds_percent = 10\n"
+    + "[project Shade]\ncost = 3\nDitch: shade_percent = 60\n"
+}
+
+fn Unusual.entries(self) -> Text {
+  var text = "Spring: flow_l_s = {@flow * 20}\n"
+  if @heat is some(heat) { text += "air_high_c = {20 + 3 * heat}\n" }
+  if @sun is some(sun) { text += "noon_sun_w_m2 = {sun}00\n" }
+  if @weeds is some(weeds) { text += "Ditch: weeds_percent = {weeds + 1}0\n" }
+  text
+}
+
+test "each condition's figures are those of a file that describes only that day" (
+  base: Summer,
+  days: [Unusual; 2],
+  is_cut: Bool,
+) {
+  var text = summer_file(base), files: List<(Text, Text)> = [("Base", summer_file(base))]
+  for at, day in days {
+    text += "[condition C{at}]\n{day.entries()}"
+    summer = Summer {
+      heat: day.heat else base.heat,
+      sun: day.sun else base.sun,
+      flow: day.flow,
+      weeds: day.weeds else base.weeds,
+    }
+
+    files.push(("C{at}", summer_file(summer)))
+  }
+
+  names: List<Text> = if is_cut { ["Cut"] } else { [] }
+  report = report_on(text, names)
+  for (name, file) in files {
+    only_day = report_on(file, names)
+    expect report_on(text, names, name) == "Under {name}:\n{only_day}"
+
+    // The ditch is the whole stream, so its row has the day's failing length and its low.
+    row = only_day.lines().first_where(line => line.starts_with("Ditch ")) else panic("no ditch")
+    [_, _, _, failing, _, lowest, ..] = row.words().list() else panic("a short row")
+    expect has_row(report, "{name} {failing} m {lowest}")
+  }
+}
