@@ -2,6 +2,7 @@
 part proofs/comparison
 
 import parallel
+import ./conditions { Condition }
 import ./grid { Cell, cut, have_same_places, same_lengths_same_places }
 import ./lows { Level }
 import ./outcome { Outcome }
@@ -87,6 +88,22 @@ fn score_between(plan: [Project], today: [Outcome], after: [Outcome], limit: Lev
   claim result.rescued()
     == metres_failing(cells, today, limit) - metres_failing(cells, after, limit)
 
+  // All the stream that's harmed under any one condition counts against the plan, and just once.
+  claim result.lost + result.worsened
+    == range_list(0, cells.size)
+      .sum(at => if is_harmed_at(today, after, at, limit) { Int(cells[at].length) } else { 0 })
+
+  // Stream that still fails under any one condition is never counted as rescued.
+  claim every outcome in after {
+    result.gained
+      <= range_list(0, cells.size)
+        .sum(at => if outcome.lows.get(at) is some(lows) and lows.daily >= limit {
+          Int(cells[at].length)
+        } else {
+          0
+        })
+  }
+
   proof changes_add_up(cells, today, after, limit)
   Score {
     name: plan_name(plan),
@@ -140,24 +157,31 @@ fn score_of(study: Study, plan: [Project], today: [Outcome]) -> Score {
   score
 }
 
+// Returns the name of the first reach that the plan leaves dry under this condition.
+fn dry_reach(study: Study, condition: Condition, plan: [Project]) -> Text? {
+  claim (result is not none)
+    == any cell in cut(study.stream_under(condition, plan), study.longest_cell) { cell.flow == 0 }
+
+  stream = study.stream_under(condition, plan)
+  dry = try cut(stream, study.longest_cell).first_where(cell => cell.flow == 0)
+  stream.reaches[dry.reach].name
+}
+
 fn why_not_both(study: Study, first: Project, second: Project) -> Text? {
   claim (result is not none)
     == (first.clash_with(second.changes) is not none or any condition in study.conditions {
-      any cell in cut(study.stream_under(condition, [first, second]), study.longest_cell) {
-        cell.flow == 0
-      }
+      dry_reach(study, condition, [first, second]) is not none
     })
 
   if first.clash_with(second.changes) is some(label) { return "both set {label}" }
   pair: List<Project> = [first, second]
   for condition in study.conditions {
-    stream = study.stream_under(condition, pair)
-    dry = cut(stream, study.longest_cell).first_where(cell => cell.flow == 0) else continue
+    reach = dry_reach(study, condition, pair) else continue
 
     // A report on one condition alone reads as if the file described no other day.
     is_named = study.conditions.size > 1 and not condition.is_base()
     under = if is_named { " under {condition.name}" } else { "" }
-    return "together they leave {stream.reaches[dry.reach].name} dry{under}"
+    return "together they leave {reach} dry{under}"
   }
 
   none

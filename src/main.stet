@@ -22,8 +22,11 @@ Options is cli.Cli {
 fn study_report(study: Study, project_names: [Text]) -> Text {
   // The conditions, the limit and the budget are the study's.
   claim before compare(compared, _) { identical(compared, study) }
-  claim before stream_report(conditions, _, limit) {
-    identical(conditions, study.conditions) and limit == study.limit
+  claim before stream_report(conditions, shown, limit) {
+    identical(conditions, study.conditions)
+      and limit == study.limit
+      and study.run(study.plan_of(project_names)) returns outcomes
+      and identical(shown, outcomes)
   }
 
   claim before project_report(_, budget) { budget == study.budget }

@@ -94,6 +94,16 @@ fn hour_table(outcome: Outcome, limit: Level) -> Text {
 pub fn stream_report(conditions: [Condition], outcomes: [Outcome], limit: Level) -> Text {
   proved require outcomes.size > 0 and are_apart(outcomes[0].cells)
 
+  // The reaches and the hours go by each cell's worst under all the conditions.
+  claim before worst_of(judged) { identical(judged, outcomes) }
+  claim before reach_table(shown, _) {
+    any worst_of(_) returned worst { identical(shown, worst) }
+  }
+
+  claim before hour_table(shown, _) {
+    any worst_of(_) returned worst { identical(shown, worst) }
+  }
+
   outcome = worst_of(outcomes)
   limit_text = "{Thousandths.units(limit).text().without_trailing_zeros()} mg/L"
   failing = failing_stretches(outcome.cells, outcome.lows.map(low => low.daily), limit)

@@ -62,6 +62,8 @@ pub fn Study.run_under(self, condition: Condition, plan: [Project]) -> Outcome {
       and every cell in result.cells { 0 < cell.flow and cell.flow * @step <= cell.volume }
   }
 
+  claim before simulate_day(_, _, weather, _, _) { identical(weather, condition.weather) }
+
   stream = @stream_under(condition, plan)
   grid = Grid(cut(stream, @longest_cell), @step) catch refusal {
     fail mistake_with(condition, plan, @explain(stream, refusal))
