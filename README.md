@@ -27,7 +27,7 @@ A plan, which is one project or a pair, *makes a cell worse* if the cell fails t
 
 The pick is the affordable plan with the most metres rescued less metres made worse, and that has to be above zero. A tie goes to the cheaper plan. The tables are ordered without regard to what's made worse, so the pick may not be at the top, or among the five pairs that are listed.
 
-It exits with 0 after a report, 1 if it refuses what the file describes or what `--with` names, 2 for a wrong command line or an unreadable file, and 3 if output was lost.
+It exits with 0 after a report, 1 if it refuses what the file describes or what `--with` or `--under` names, 2 for a wrong command line or an unreadable file, and 3 if output was lost.
 
 ## Describing a stream
 Copy [examples/mill-creek.txt](examples/mill-creek.txt), and describe a hot, clear day at low flow. Each `[heading]` is followed by `key = value` lines. A comment starts at a `#` that begins a line or has a space on each side. Sections may come in any order. A key with no default is required.
@@ -57,10 +57,56 @@ Copy [examples/mill-creek.txt](examples/mill-creek.txt), and describe a hot, cle
 | | `waste_mg_l` | | all the oxygen that its waste will use, about 1.5 times a five-day BOD |
 | `[project NAME]` | `cost` | | a whole number |
 | | `Meadow: shade_percent = 65` | | a new value for any key of a reach or an inflow, except `length_m`, `into`, `reach` and `at_m` |
+| `[condition NAME]` | any key of `[day]` | as in `[day]` | the weather of [another day](#judging-several-days) |
+| | `Headwater: flow_l_s = 50` | | any change that a project may make |
 
 Rates are at 20 °C. For a project that adds water, list an inflow with a flow of 0, and have the project raise it.
 
 If your costs run to millions, give them and the budget in thousands. "m per 1,000" has one decimal place, and could otherwise print as 0.0.
+
+## Judging several days
+Fish must survive every day, and the pick can turn on which day you describe. A *condition* describes another day by what differs:
+
+    [condition Drought]
+    Headwater: flow_l_s = 50
+    Dairy spring: flow_l_s = 12.5
+
+    [condition Heat wave]
+    air_low_c = 22
+    air_high_c = 37
+
+The file as written is the condition Base, so no other may have that name. Each starts from Base, has to set something, and is simulated by itself. [examples/hard-days.txt](examples/hard-days.txt) has these two, to add to Mill Creek:
+
+    cat examples/mill-creek.txt examples/hard-days.txt > tmp/creek.txt
+    tmp/dawn tmp/creek.txt
+    tmp/dawn tmp/creek.txt --under Drought
+
+The first run prints this, among other rows:
+
+    9,500 m of 13,300 m falls below 5 mg/L at some time of day.
+
+    Condition  Failing  Lowest mg/L
+    Base       2,800 m         4.29
+    Drought    8,400 m         0.00
+    Heat wave  6,600 m         2.52
+
+    Each condition alone
+    Condition  Pick rescues  Own pick
+    Base            2,300 m  Plant willows + Dairy lagoon
+    Drought         7,100 m  Plant willows + Town riffles
+    Heat wave       5,900 m  Plant willows + Town riffles
+
+    Helps most within the budget of 40,000: Plant willows + Town riffles, which rescues 8,200 m for 33,000.
+
+Apart from those two tables, the report goes by each cell's lowest oxygen and highest temperature under any condition. So a cell is rescued only if it then passes under them all. Harm is the exception: a cell that fails today, under any condition, is made worse if under any one condition alone the plan would make it fail or make it worse. It counts once.
+
+"Pick rescues" is what the pick rescues under that condition alone, which may be negative, or "-" if there's no pick. "Own pick" is what would be picked, from the plans tried, if that were the only condition. A pair that dries a reach under any condition isn't tried.
+
+`--under` prints the condition's name, and then the report of a file that describes only that day. It works with `--with`, and `--under Base` works on any file. The other conditions are read, but not simulated, so it may try a pair that the full report left out.
+
+Two things can mislead:
+- **A project that overrides a condition gets credit for undoing it.** A plan goes on top of each condition, so a project's value stands where both set a key. One that sets the headwater to 120 L/s keeps it there even in the drought. The report says so, as in "Release overrides Drought on Headwater: flow_l_s." Check that the project could really deliver on such a day.
+- **One extreme condition can leave nothing to rescue.** If no plan gets a cell through that day, none gets credit for helping it on the others, and there may be no pick. "Own pick" and `--under` still show what would help on each.
 
 ## The model
 Each cell is well mixed, and each step replaces part of it with the water from above. A step that would carry water past a whole cell is refused, with the longest one that would fit. The same day repeats until the stream does too, so there are no starting values to guess.
@@ -75,18 +121,19 @@ It's a tool for comparing projects, and hasn't been checked against a real strea
 ## What's proved, and what's only tested
 These are proved for every input on which the code returns:
 - **Cells.** They cover each reach with no gap or overlap, and each flows into the one below it. A cell's volume is its length times its width and depth, and its flow is its own inflows and all that flows into it.
-- **Steps.** Cells are refused exactly when one is dry or a step would carry more water than it holds, and no plan is simulated on such cells. Of a plan's cells, the one that's blamed for a step needs the shortest. Choosing the plan to blame, and turning a refusal into its message, are only tested.
+- **Steps.** Cells are refused exactly when one is dry or a step would carry more water than it holds, and no plan is simulated on such cells. Of a plan's cells, the one that's blamed for a step needs the shortest. Choosing the condition and the plan to blame, and turning a refusal into its message, are only tested.
 - **Oxygen.** No mixing or step makes it negative. Waste decays at its full rate, or else as far as the oxygen that respiration leaves will go. What the two use is gone from the water, and apart from the trade with the air, no other is lost below 70 mg/L. These balances hold to within rounding.
 - **Mixing.** When two flows join, the warmth, waste and oxygen of the mixture are their means by flow, to within rounding. What's mixed for a cell adds up to exactly its flow. That it's the right water, and replaces the right share of the cell, is only tested.
 - **The daily cycle.** A cell's day is accepted only if each step leads to the next, and the last leads back to within 0.0000001 of the first. That such a day is found is only tested, and a pond that drifts more slowly than that is taken as settled.
 - **Lows.** Each hour's low is the lowest of that hour's steps. The daily low is the lowest of all the steps, and so of the hours.
+- **Conditions.** Each is simulated by itself, in its own weather. The lows that the reaches and the hours are reported by are each cell's lowest under any condition, and its warmest is its highest. Applying a condition's changes, and the table of each one's figures, are only tested: tests compare that table and `--under` with files that describe one day each.
 - **Stretches.** Every cell below the limit is in just one stretch, and no part of a healthy cell is in any. Two that touch are in the same one, and none goes on past a healthy cell. A stretch's length and low are those of its cells. Giving each hour its own lows, naming the reaches and the table of reaches are only tested.
-- **Scores.** A plan is compared with today's stream, cell for cell, by the daily low and at the study's limit. What it rescues is the failing length today less the failing length after it, and its cost is that of its projects. What it makes worse is the length of the cells that fail today and whose daily low falls by 0.5 mg/L or more. Applying a project's changes is only tested, apart from leaving every length alone.
-- **Pairs.** Unless the run is refused, every project is scored, and so is every pair within the budget that neither sets a key to two values nor leaves a cell dry. No other pair is. Listing those that weren't tried is only tested.
+- **Scores.** A plan is compared with today's stream, cell for cell, by the daily low and at the study's limit. A cell fails if it does under any condition. What a plan rescues is the failing length today less the failing length after it, so stream that still fails under one condition is never credited. Its cost is that of its projects. A cell is harmed if, under any one condition, it passed and now fails, or it failed and its daily low falls by 0.5 mg/L or more. Every harmed cell counts against the plan just once: as made worse if it fails today, and otherwise as made to fail. A plan's score under one condition alone follows the same rules. Applying a project's changes is only tested, apart from leaving every length alone.
+- **Pairs.** Unless the run is refused, every project is scored, and so is every pair within the budget that neither sets a key to two values nor leaves a cell dry under any condition. No other pair is. Listing those that weren't tried, and the projects that override a condition, is only tested.
 - **The ranking.** It keeps every project, and never puts one that rescues stream below one that rescues less for the money. Ties in value go to the larger rescue. Keeping the file's order after that is only tested.
-- **The pick.** It's made from all the projects and pairs that were scored, is within the budget, and rescues more stream than it makes worse. No affordable plan beats it on metres rescued less metres made worse, or equals it for less money. One is picked whenever an affordable plan rescues more than it makes worse. Taking the first of plans that also cost the same is only tested.
+- **The pick.** It's made from all the projects and pairs that were scored, is within the budget, and rescues more stream than it makes worse. No affordable plan beats it on metres rescued less metres made worse, or equals it for less money. One is picked whenever an affordable plan rescues more than it makes worse. Taking the first of plans that also cost the same is only tested, and so is the table "Each condition alone".
 
-The proofs start from the study that was read, and stop before the text that's printed. Reading the file, `--with`, printing the report and the exit codes are only tested. So is it that a sound file gets a report, and not a refusal. Tests run whole files at several limits, and compare the printed pick, and the length that each row says it makes worse, with every plan worked out by hand.
+The proofs start from the study that was read, and stop before the text that's printed. Reading the file, `--with`, printing the report and the exit codes are only tested. So is it that a sound file gets a report, and not a refusal. Tests run whole files at several limits and under several conditions, and compare the printed pick, and the length that each row says it makes worse, with every plan worked out by hand.
 
 The weather and the rates are only tested too, and so is the simulation as a whole: against published saturation values, the Streeter-Phelps sag curve, a whole stream's oxygen budget, and a plain model that steps all the cells together.
 

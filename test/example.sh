@@ -29,3 +29,28 @@ END
 
 "$PROGRAM" "$example" --with "Plant willows" --with "Dairy lagoon" > out
 grep -qxF 'None of the 13,300 m falls below 5 mg/L.' out
+
+cat "$example" "$(dirname "$0")/../examples/hard-days.txt" > creek.txt
+"$PROGRAM" creek.txt > out
+sed -n '1p; /^Condition /,/^$/p; $p' out > summary
+diff - summary <<'END'
+9,500 m of 13,300 m falls below 5 mg/L at some time of day.
+Condition  Failing  Lowest mg/L
+Base       2,800 m         4.29
+Drought    8,400 m         0.00
+Heat wave  6,600 m         2.52
+
+Condition  Pick rescues  Own pick
+Base            2,300 m  Plant willows + Dairy lagoon
+Drought         7,100 m  Plant willows + Town riffles
+Heat wave       5,900 m  Plant willows + Town riffles
+
+Helps most within the budget of 40,000: Plant willows + Town riffles, which rescues 8,200 m for 33,000.
+END
+
+"$PROGRAM" creek.txt --under Drought > out
+head -n 2 out > summary
+diff - summary <<'END'
+Under Drought:
+8,400 m of 13,300 m falls below 5 mg/L at some time of day.
+END

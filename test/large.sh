@@ -24,3 +24,10 @@ echo "1,270 cells and 56 plans took $(( $(date +%s) - start )) s"
 grep -q ' of 127,000 m falls below' out
 grep -qF 'best 5 of 45 tried' out
 grep -q '^Helps most: ' out
+
+printf '[condition Heat wave]\nair_high_c = 39\n[condition Drought]\nS64: flow_l_s = 20\n' >> in
+start=$(date +%s)
+"$PROGRAM" in > out
+echo "The same under 3 conditions took $(( $(date +%s) - start )) s"
+grep -qF 'best 5 of 45 tried' out
+[ "$(grep -c '^Drought ' out)" = 2 ]
