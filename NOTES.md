@@ -1,14 +1,14 @@
 # Notes
 
 ## Open questions about the spec
-None.
+- Should `--hours` narrow the projects' figures too? Its ticket says that "the report's figures" go by the low in those hours, but SPEC.md and rule 5 judge projects by the daily low, and the ticket doesn't name that rule. Judged by an afternoon, a plan that ruins the dawn could be picked. So the rule stands, and all that's printed about projects is the same with `--hours` as without it.
 
 ## Rules that must always hold
 1. A step that would carry water past a whole cell is refused, and no step is refused for that unless it would.
 2. Oxygen never goes negative, and waste doesn't rot away on oxygen that isn't there. Oxygen that waste or respiration uses is gone, and can't be used by the other.
 3. Where waters meet, each counts by its flow. Mixing makes and loses no warmth, waste or oxygen.
-4. Every failing cell is reported, no healthy cell is, and failing cells that touch are one stretch.
-5. Projects are judged by the daily low, so a good afternoon never hides a bad dawn.
+4. Every failing cell is reported, no healthy cell is, and failing cells that touch are one stretch. With `--hours`, the cells to report, here and in rule 10, are those that fail in those hours.
+5. Projects are judged by the daily low, so a good afternoon never hides a bad dawn. That holds with `--hours` too.
 6. A project that rescues more for the money is never ranked below one that rescues less, and we're never told to buy what we can't afford.
 7. We're never told to buy a plan that makes as much stream worse as it rescues, or more.
 8. Every plan that's listed or picked says how much failing stream it makes worse, if any.
@@ -16,10 +16,13 @@ None.
 10. A good day never hides a bad one: stream that fails under any condition is reported, and is never counted as rescued.
 11. Stream that a plan harms under any one condition always counts against it.
 12. Each condition's own failing length and lows are just what a file describing only that day would give.
+13. An hour's stretches are the same with `--hours` as without it.
+14. With `--hours`, the opening sentence counts all the stream that fails in any of those hours, and no other.
 
 ## Other rules that a user would notice
 - Oxygen is compared with the limit to the nearest 0.001 mg/L, and a cell that's exactly at the limit passes. It's printed rounded down.
 - A cell fails in an hour if it's below the limit at any step of that hour.
+- `--hours` needs two digits for each hour, so `8:00-10:00` is refused, though a file may say `sunrise = 6:00`. It's checked before the file is read.
 - A stretch that forks is one stretch. Cells touch only where one flows into the other, so two arms that meet at a healthy cell are two.
 - Branches only join. A stream can't split as it goes down.
 - Cells don't end at inflows, since two close ones would force a very short step. So with 100 m cells, a discharge at 505 m and a spring at 595 m are mixed together, and a headwater at 60 m wets the whole first cell. README.md has to warn of this.
