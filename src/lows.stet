@@ -1,4 +1,5 @@
 // Boils a cell's day down to the lows that it's judged by.
+import ./hours { Hour, Hours }
 import ./water { Celsius, Oxygen, Water }
 
 pub type Level = Int where 0 <= it <= 70_000  // µg/L of oxygen
@@ -59,4 +60,15 @@ pub fn Lows.of(day: [Water]) -> Lows {
     hourly,
     warmest: day.max_by(water => water.temperature)?.temperature else panic("there is a step"),
   }
+}
+
+pub fn Lows.lowest_in(self, hours: Hours) -> Level {
+  @hourly[hours.start..hours.end].min() else panic("there is an hour")
+}
+
+// The first of these hours in which the cell has its low for them.
+pub fn Lows.worst_hour_in(self, hours: Hours) -> Hour {
+  at = @hourly[hours.start..hours.end].find(@lowest_in(hours))
+    else panic("the low falls in one of the hours")
+  hours.start + at
 }

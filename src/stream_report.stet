@@ -2,6 +2,7 @@
 import unicode
 import ./conditions { Condition }
 import ./grid { Cell, are_apart }
+import ./hours { Hours, hour_text, whole_day }
 import ./lows { Level, Lows }
 import ./outcome { Outcome, worst_of }
 import ./sections { Thousandths }
@@ -13,8 +14,6 @@ pub fn level_text(level: Level) -> Text { "{level / 1000}.{(level % 1000 / 10).z
 
 pub fn metres_text(metres: Int) -> Text { "{metres.with_commas()} m" }
 
-fn hour_text(hour: Int) -> Text { "{hour.zero_pad(2)}:00" }
-
 fn stretch_columns(outcome: Outcome, stretch: Stretch) -> List<Text> {
   places = stretch.parts.map(part => {
     place_text(outcome.stream.reaches[part.reach].name, part.start, part.end)
@@ -23,16 +22,16 @@ fn stretch_columns(outcome: Outcome, stretch: Stretch) -> List<Text> {
   [metres_text(stretch.length()), level_text(stretch.lowest), places.join(" + ")]
 }
 
-fn failing_length(cells: [Cell], lows: [Lows], limit: Level) -> Int {
+fn failing_length(cells: [Cell], lows: [Lows], limit: Level, hours: Hours) -> Int {
   var failing = 0
   for at, cell in cells {
-    if lows[at].daily < limit { failing += cell.length }
+    if lows[at].lowest_in(hours) < limit { failing += cell.length }
   }
 
   failing
 }
 
-fn reach_table(outcome: Outcome, limit: Level) -> Text {
+fn reach_table(outcome: Outcome, limit: Level, hours: Hours) -> Text {
   var rows: List<List<Text>> = [["Reach", "Length", "Failing", "Lowest mg/L", "Hour", "Warmest °C"]]
   var first = 0
   for cells in outcome.cells.chunks_by(cell => cell.reach) {
@@ -40,15 +39,14 @@ fn reach_table(outcome: Outcome, limit: Level) -> Text {
     lows = outcome.lows[first..first + cells.size]
     first += cells.size
 
-    worst = lows.min_by(low => low.daily) else panic("a reach has a cell")
+    worst = lows.min_by(low => low.lowest_in(hours)) else panic("a reach has a cell")
     warmest = lows.max_by(low => low.warmest) else panic("a reach has a cell")
-    hour = worst.hourly.find(worst.daily) else panic("the day's low falls in some hour")
     rows.push([
       reach.name,
       metres_text(reach.length),
-      metres_text(failing_length(cells, lows, limit)),
-      level_text(worst.daily),
-      hour_text(hour),
+      metres_text(failing_length(cells, lows, limit, hours)),
+      level_text(worst.lowest_in(hours)),
+      hour_text(worst.worst_hour_in(hours)),
       warmest.warmest.to_fixed(1),
     ])
   }
@@ -56,18 +54,24 @@ fn reach_table(outcome: Outcome, limit: Level) -> Text {
   unicode.format_table(rows, [:left, :right, :right, :right, :right, :right])
 }
 
-fn condition_table(conditions: [Condition], outcomes: [Outcome], limit: Level) -> Text {
+fn condition_table(
+  conditions: [Condition],
+  outcomes: [Outcome],
+  limit: Level,
+  hours: Hours,
+) -> Text {
   var rows: List<List<Text>> = [["Condition", "Failing", "Lowest mg/L"]]
   for at, outcome in outcomes {
-    failing = failing_length(outcome.cells, outcome.lows, limit)
-    rows.push([conditions[at].name, metres_text(failing), level_text(outcome.lowest())])
+    failing = failing_length(outcome.cells, outcome.lows, limit, hours)
+    lowest = outcome.lows.map(low => low.lowest_in(hours)).min() else panic("a stream has a cell")
+    rows.push([conditions[at].name, metres_text(failing), level_text(lowest)])
   }
 
   unicode.format_table(rows, [:left, :right, :right])
 }
 
 // Hours in a row that have no failing stretch share a line.
-fn hour_table(outcome: Outcome, limit: Level) -> Text {
+fn hour_table(outcome: Outcome, limit: Level, hours: Hours) -> Text {
   proved require are_apart(outcome.cells)
 
   by_hour = List.filled_by(24, hour => {
@@ -75,10 +79,11 @@ fn hour_table(outcome: Outcome, limit: Level) -> Text {
   })
 
   var rows: List<List<Text>> = [["Hour", "Length", "Lowest mg/L", "Stretch"]]
-  var start = 0
-  for hour, stretches in by_hour {
-    if stretches.is_empty() and hour < 23 and by_hour[hour + 1].is_empty() { continue }
-    span = "{hour_text(start)}-{hour_text(hour + 1)}"
+  var start = hours.start
+  for hour in hours.start..hours.end {
+    stretches = by_hour[hour]
+    if stretches.is_empty() and hour + 1 < hours.end and by_hour[hour + 1].is_empty() { continue }
+    span = Hours { start, end: hour + 1 }.text()
     start = hour + 1
     if stretches.is_empty() { rows.push([span, "", "", "none"]) }
     for at, stretch in stretches {
@@ -90,31 +95,41 @@ fn hour_table(outcome: Outcome, limit: Level) -> Text {
   unicode.format_table(rows, [:left, :right, :right])
 }
 
-// `outcomes` has one for each condition.
-pub fn stream_report(conditions: [Condition], outcomes: [Outcome], limit: Level) -> Text {
+// `outcomes` has one for each condition. The report is on the whole day unless hours are `asked`.
+pub fn stream_report(
+  conditions: [Condition],
+  outcomes: [Outcome],
+  limit: Level,
+  asked: Hours? = none,
+) -> Text {
   proved require outcomes.size > 0 and are_apart(outcomes[0].cells)
 
   // The reaches and the hours go by each cell's worst under all the conditions.
   claim before worst_of(judged) { identical(judged, outcomes) }
-  claim before reach_table(shown, _) {
+  claim before reach_table(shown, _, _) {
     any worst_of(_) returned worst { identical(shown, worst) }
   }
 
-  claim before hour_table(shown, _) {
+  claim before hour_table(shown, _, _) {
     any worst_of(_) returned worst { identical(shown, worst) }
   }
 
   outcome = worst_of(outcomes)
+  hours = asked else whole_day
+  between = asked.map(span => " between {hour_text(span.start)} and {hour_text(span.end)}")
   limit_text = "{Thousandths.units(limit).text().without_trailing_zeros()} mg/L"
-  failing = failing_stretches(outcome.cells, outcome.lows.map(low => low.daily), limit)
+  failing = failing_length(outcome.cells, outcome.lows, limit, hours)
   whole = metres_text(outcome.cells.sum(cell => cell.length))
-  var tables = reach_table(outcome, limit)
-  if conditions.size > 1 { tables += "\n{condition_table(conditions, outcomes, limit)}" }
-  if failing.is_empty() {
-    return "None of the {whole} falls below {limit_text}.\n\n{tables}"
+  var tables = reach_table(outcome, limit, hours)
+  if conditions.size > 1 {
+    tables += "\n{condition_table(conditions, outcomes, limit, hours)}"
   }
 
-  short = metres_text(failing.sum(stretch => stretch.length()))
-  "{short} of {whole} falls below {limit_text} at some time of day.\n\n{tables}\n"
-    + "Low-oxygen stretches by hour\n{hour_table(outcome, limit)}"
+  if failing == 0 {
+    return "None of the {whole} falls below {limit_text}{between else ""}.\n\n{tables}"
+  }
+
+  when = between else " at some time of day"
+  "{metres_text(failing)} of {whole} falls below {limit_text}{when}.\n\n{tables}\n"
+    + "Low-oxygen stretches by hour\n{hour_table(outcome, limit, hours)}"
 }
