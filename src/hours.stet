@@ -7,6 +7,9 @@ pub data Hours { start: Hour, end: Hour } where start < end
 
 pub const whole_day = Hours { start: 0, end: 24 }
 
+pub const hours_rule: Literal =
+  "must be two whole hours from 00:00 to 24:00, the earlier first, as in 08:00-10:00"
+
 pub fn hour_text(hour: Hour) -> Text { "{hour.zero_pad(2)}:00" }
 
 // Takes an hour only as it's printed.
@@ -23,7 +26,7 @@ pub Hours is Shown {
 }
 
 pub Hours is FromText {
-  misfit = "must be two whole hours from 00:00 to 24:00, the earlier first, as in 08:00-10:00"
+  misfit = hours_rule
 
   fn read(text: Str) -> Hours? {
     (first, second) = text.cut('-')

@@ -1,6 +1,7 @@
 import cli
 import io
 import ./comparison { compare, plans_compared }
+import ./hours { Hours, hours_rule }
 import ./project_report { project_report }
 import ./projects { plan_name }
 import ./sections { Mistake }
@@ -13,18 +14,23 @@ data Options {
   file: cli.File,        // the stream's description
   projects: List<Text>,  // show the stream as it would be after this project
   condition: Text?,      // report on this condition alone
+  hours: Hours?,         // show the stream in just these hours. Projects still go by the daily low
 }
 
 Options is cli.Cli {
-  file as "FILE", projects as "--with PROJECT", condition as "--under CONDITION"
+  file as "FILE",
+  projects as "--with PROJECT",
+  condition as "--under CONDITION",
+  hours as "--hours HH:00-HH:00"
 }
 
-fn study_report(study: Study, project_names: [Text]) -> Text {
+fn study_report(study: Study, project_names: [Text], hours: Hours?) -> Text {
   // The conditions, the limit and the budget are the study's.
   claim before compare(compared, _) { identical(compared, study) }
-  claim before stream_report(conditions, shown, limit) {
+  claim before stream_report(conditions, shown, limit, asked) {
     identical(conditions, study.conditions)
       and limit == study.limit
+      and asked == hours
       and study.run(study.plan_of(project_names)) returns outcomes
       and identical(shown, outcomes)
   }
@@ -34,15 +40,23 @@ fn study_report(study: Study, project_names: [Text]) -> Text {
   plan = study.plan_of(project_names)
   study.check_cells(if plan.is_empty() { plans_compared(study) } else { [plan] })
   outcomes = study.run(plan)
-  report = stream_report(study.conditions, outcomes, study.limit)
+  report = stream_report(study.conditions, outcomes, study.limit, hours)
   if not plan.is_empty() { return "With {plan_name(plan)}:\n{report}" }
   if study.projects.is_empty() { return report }
+
+  // Projects are judged by the whole day whatever the hours, or a good afternoon could hide a bad
+  // dawn.
   "{report}\n{project_report(compare(study, outcomes), study.budget)}"
 }
 
-fn report_on(text: Str, project_names: [Text], condition_name: Text? = none) -> Text {
+fn report_on(
+  text: Str,
+  project_names: [Text],
+  condition_name: Text? = none,
+  hours: Hours? = none,
+) -> Text {
   // The study is the file's, and no condition is left out unless one is named.
-  claim before study_report(reported, _) {
+  claim before study_report(reported, _, _) {
     any read_study(_) returned study {
       if condition_name is some(name) {
         study.only_under(name) returns narrowed and identical(reported, narrowed)
@@ -53,14 +67,36 @@ fn report_on(text: Str, project_names: [Text], condition_name: Text? = none) -> 
   }
 
   study = read_study(text)
-  name = condition_name else return study_report(study, project_names)
-  "Under {name}:\n{study_report(study.only_under(name), project_names)}"
+  name = condition_name else return study_report(study, project_names, hours)
+  "Under {name}:\n{study_report(study.only_under(name), project_names, hours)}"
+}
+
+// Hours with a space in them, as in `--hours 08:00 - 10:00`, would be blamed on FILE, since the
+// operands are counted before any value is read.
+fn report_usage(e: cli.Error) -> u8 {
+  if e.reason is :too_many | :too_few and hours_given() is some(text) and Hours.read(text) is none {
+    return cli.report(cli.invalid("dawn", "--hours {hours_rule}"))
+  }
+
+  cli.report(e)
+}
+
+fn hours_given() -> Text? {
+  args = Env.args()
+  for at, arg in args {
+    if arg == "--hours" { return "{try args.get(at + 1)}" }
+    if arg.strip_prefix("--hours=") is some(text) { return "{text}" }
+  }
+
+  none
 }
 
 fn main() -> u8 {
-  options = cli.read<Options>("dawn", reject_repeats: true) catch e { return cli.report(e) }
+  options = cli.read<Options>("dawn", reject_repeats: true) catch e { return report_usage(e) }
   text = io.read_text(options.file.path()) catch e { return io.report(2, "dawn: {e}") }
-  report = report_on(text, options.projects, options.condition) catch Mistake { line, message } {
+  report = report_on(
+    text, options.projects, options.condition, options.hours,
+  ) catch Mistake { line, message } {
     io.print_error(if line is some(n) { "dawn: line {n}: {message}" } else { "dawn: {message}" })
     return 1
   }

@@ -1227,3 +1227,76 @@ test "each condition's figures are those of a file that describes only that day"
     expect has_row(report, "{name} {failing} m {lowest}")
   }
 }
+
+const creek_alone: Text = mill_creek.cut_text("[project ").0
+
+test "--hours narrows the report to a morning" with scenarios {
+  with_tool(() => {
+    write_file("in", creek_alone)
+    expect run_command("in --hours 07:00-10:00") == CommandResult {
+      stdout: """
+        600 m of 13,300 m falls below 5 mg/L between 07:00 and 10:00.
+
+        Reach       Length  Failing  Lowest mg/L   Hour  Warmest °C
+        Woods      2,500 m      0 m         9.21  09:00        19.6
+        Meadow     4,000 m    100 m         4.99  07:00        27.6
+        Dairy Run  1,800 m    100 m         4.93  07:00        26.6
+        Town       5,000 m    400 m         4.73  07:00        27.3
+
+        Low-oxygen stretches by hour
+        Hour         Length  Lowest mg/L  Stretch
+        07:00-08:00   600 m         4.73  Meadow 3,900-4,000 m + Dairy Run 1,700-1,800 m + Town 0-400 m
+        08:00-10:00                       none
+
+        """,
+    }
+  })
+}
+
+test "an hour after lunch has nothing failing, and keeps the day's warmest" with scenarios {
+  with_tool(() => {
+    write_file("in", creek_alone)
+    expect run_command("in --hours 14:00-15:00") == CommandResult {
+      stdout: """
+        None of the 13,300 m falls below 5 mg/L between 14:00 and 15:00.
+
+        Reach       Length  Failing  Lowest mg/L   Hour  Warmest °C
+        Woods      2,500 m      0 m         9.09  14:00        19.6
+        Meadow     4,000 m      0 m         9.75  14:00        27.6
+        Dairy Run  1,800 m      0 m         6.78  14:00        26.6
+        Town       5,000 m      0 m         6.89  14:00        27.3
+
+        """,
+    }
+  })
+}
+
+test "hours that can't be read are blamed on --hours, before the file is read" with scenarios {
+  with_tool(() => {
+    command = each(
+      "none --hours 22:00-04:00",
+      "none --hours 08:30-10:00",
+      "none --hours ''",
+      "none --hours 08:00 10:00",
+      "none --hours=08:00 - 10:00",
+      "--hours none",
+    )
+
+    expect run_command(command) == CommandResult {
+      exit_code: 2,
+      stderr: "dawn: --hours must be two whole hours from 00:00 to 24:00, the earlier first, "
+        + "as in 08:00-10:00 (see --help)\n",
+    }
+
+    expect run_command("one two --hours 08:00-10:00").stderr.contains("too many arguments for FILE")
+  })
+}
+
+test "--hours needs a value, and can't be given twice" with scenarios {
+  with_tool(() => {
+    write_file("in", brook)
+    result = run_command(each("in --hours", "in --hours 08:00-10:00 --hours 08:00-10:00"))
+    expect (result.exit_code, result.stdout) == (2, "")
+    expect result.stderr.starts_with("dawn: --hours")
+  })
+}
