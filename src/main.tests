@@ -1300,3 +1300,139 @@ test "--hours needs a value, and can't be given twice" with scenarios {
     expect result.stderr.starts_with("dawn: --hours")
   })
 }
+
+const hard_days: Str = embed "../examples/hard-days.txt"
+
+test "each condition's figures are for the hours too" with scenarios {
+  with_tool(() => {
+    write_file("in", creek_alone + hard_days)
+    expect run_command("in --hours 21:00-24:00") == CommandResult {
+      stdout: """
+        4,500 m of 13,300 m falls below 5 mg/L between 21:00 and 24:00.
+
+        Reach       Length  Failing  Lowest mg/L   Hour  Warmest °C
+        Woods      2,500 m      0 m         8.63  21:00        21.8
+        Meadow     4,000 m      0 m         5.92  23:00        32.1
+        Dairy Run  1,800 m  1,300 m         0.00  23:00        29.6
+        Town       5,000 m  3,200 m         4.60  23:00        31.6
+
+        Condition  Failing  Lowest mg/L
+        Base         500 m         4.31
+        Drought    4,500 m         0.00
+        Heat wave    700 m         3.63
+
+        Low-oxygen stretches by hour
+        Hour          Length  Lowest mg/L  Stretch
+        21:00-22:00  1,300 m         0.00  Dairy Run 500-1,800 m
+        22:00-23:00  1,300 m         0.00  Dairy Run 500-1,800 m
+                     1,000 m         4.85  Town 1,900-2,900 m
+        23:00-24:00  1,300 m         0.00  Dairy Run 500-1,800 m
+                     3,200 m         4.60  Town 1,800-5,000 m
+
+        """,
+    }
+  })
+}
+
+test "--hours works with --under and --with" with scenarios {
+  with_tool(() => {
+    write_file("in", mill_creek + hard_days)
+    expect run_command("in --hours 01:00-04:00 --under 'Heat wave' --with 'Dairy lagoon'")
+      == CommandResult {
+        stdout: """
+          Under Heat wave:
+          With Dairy lagoon:
+          3,600 m of 13,300 m falls below 5 mg/L between 01:00 and 04:00.
+
+          Reach       Length  Failing  Lowest mg/L   Hour  Warmest °C
+          Woods      2,500 m      0 m         8.98  01:00        21.8
+          Meadow     4,000 m  2,700 m         3.38  03:00        32.1
+          Dairy Run  1,800 m      0 m         6.04  01:00        29.6
+          Town       5,000 m    900 m         4.21  03:00        31.6
+
+          Low-oxygen stretches by hour
+          Hour          Length  Lowest mg/L  Stretch
+          01:00-02:00  1,500 m         4.76  Meadow 1,400-2,900 m
+                         500 m         4.93  Meadow 3,500-4,000 m
+          02:00-03:00  2,800 m         4.05  Meadow 1,300-4,000 m + Town 0-100 m
+                         300 m         4.93  Town 4,700-5,000 m
+          03:00-04:00  3,100 m         3.38  Meadow 1,300-4,000 m + Town 0-400 m
+                         500 m         4.85  Town 4,500-5,000 m
+
+          """,
+      }
+  })
+}
+
+test "asking for all 24 hours changes only the opening sentence" with scenarios {
+  with_tool(() => {
+    report = run_on(creek_alone).stdout.replace("at some time of day", "between 00:00 and 24:00")
+    expect report.starts_with("2,800 m of 13,300 m falls below 5 mg/L between 00:00 and 24:00.\n")
+    expect run_command("in --hours 00:00-24:00") == CommandResult { stdout: report }
+  })
+}
+
+test "the ranking still follows a report on some hours" with scenarios {
+  with_tool(() => {
+    text = day_and_study(none)
+      + inert_reach("Upper", 300, into: "Lower")
+      + inert_reach("Lower", 500)
+      + clean_inflow("Spring", "Upper", 60, "7")
+      + clean_inflow("Outfall", "Lower", 40, "1")
+      + "[project Aerate the outfall]\ncost = 5000\nOutfall: oxygen_mg_l = 6\n"
+    write_file("in", text)
+    expect run_command("in --hours 05:00-07:00") == CommandResult {
+      stdout: """
+        500 m of 800 m falls below 5 mg/L between 05:00 and 07:00.
+
+        Reach  Length  Failing  Lowest mg/L   Hour  Warmest °C
+        Upper   300 m      0 m         7.00  05:00        18.5
+        Lower   500 m    500 m         4.60  05:00        18.7
+
+        Low-oxygen stretches by hour
+        Hour         Length  Lowest mg/L  Stretch
+        05:00-06:00   500 m         4.60  Lower 0-500 m
+        06:00-07:00   500 m         4.60  Lower 0-500 m
+
+        Projects, by stream rescued for the money (judged by the daily low)
+           Project              Cost  Rescued  m per 1,000  Lowest mg/L
+        1  Aerate the outfall  5,000    500 m        100.0         6.60
+
+        Helps most: Aerate the outfall, which rescues 500 m for 5,000.
+
+        """,
+    }
+  })
+}
+
+test "a good afternoon hides neither a project's rescue nor its harm at dawn" with scenarios {
+  with_tool(() => {
+    write_file(
+      "in",
+      ditch_file + """
+        weeds_percent = 100
+        [project Cut]
+        cost = 200
+        Ditch: weeds_percent = 0
+        [project Feed]
+        cost = 100
+        Ditch: weed_photosynthesis_g_m2_day = 60
+        Ditch: weed_respiration_g_m2_day = 15
+        """,
+    )
+
+    afternoon = run_command("in --hours 13:00-15:00").stdout
+    expect afternoon.starts_with("None of the 6,000 m falls below 5 mg/L between 13:00 and 15:00.")
+    expect afternoon.contains("fail that passes now; makes 1,000 m worse that fails now\n")
+    expect afternoon.ends_with("Helps most: Cut, which rescues 1,000 m for 200.\n")
+  })
+}
+
+test "--hours refuses the same files" with scenarios {
+  with_tool(() => {
+    mistake = each(floods, drought, "[project Cap]\ncost = 1\nSpring: flow_l_s = 0", "depth = 1")
+    refusal = run_on(brook + mistake)
+    expect refusal.exit_code == 1
+    expect run_command("in --hours 13:00-15:00") == refusal
+  })
+}
