@@ -1197,6 +1197,13 @@ fn Unusual.entries(self) -> Text {
   text
 }
 
+fn expect_condition_row(report: Str, name: Str, only_day: Str) {
+  // The ditch is the whole stream, so its row has the day's failing length and its low.
+  row = only_day.lines().first_where(line => line.starts_with("Ditch ")) else panic("no ditch")
+  [_, _, _, failing, _, lowest, ..] = row.words().list() else panic("a short row")
+  expect has_row(report, "{name} {failing} m {lowest}")
+}
+
 test "each condition's figures are those of a file that describes only that day" (
   base: Summer,
   days: [Unusual; 2],
@@ -1220,11 +1227,7 @@ test "each condition's figures are those of a file that describes only that day"
   for (name, file) in files {
     only_day = report_on(file, names)
     expect report_on(text, names, name) == "Under {name}:\n{only_day}"
-
-    // The ditch is the whole stream, so its row has the day's failing length and its low.
-    row = only_day.lines().first_where(line => line.starts_with("Ditch ")) else panic("no ditch")
-    [_, _, _, failing, _, lowest, ..] = row.words().list() else panic("a short row")
-    expect has_row(report, "{name} {failing} m {lowest}")
+    expect_condition_row(report, name, only_day)
   }
 }
 
@@ -1435,4 +1438,75 @@ test "--hours refuses the same files" with scenarios {
     expect refusal.exit_code == 1
     expect run_command("in --hours 13:00-15:00") == refusal
   })
+}
+
+// The words of each row that a report lists for this hour, without the hour's label.
+fn rows_for_hour(report: Str, hour: Int) -> List<List<Text>> {
+  table = report.cut_text("Stretch\n").1 else return []
+  var rows = List<List<Text>>(), is_listed = false
+  for line in table.cut_text("\n\n").0.lines() {
+    if line[..2].to_int() is some(start) and line[6..8].to_int() is some(end) {
+      is_listed = start <= hour < end
+    }
+
+    if is_listed { rows.push(line[11..].words().map(word => "{word}")) }
+  }
+
+  rows
+}
+
+// How much of the ditch, in cells of 1,000 m, is in a stretch that's listed for any of these hours.
+fn metres_listed(report: Str, hours: Hours) -> Int {
+  var cells = Set<Int>()
+  for hour in hours.start..hours.end {
+    for row in rows_for_hour(report, hour) {
+      [_, _, _, "Ditch", place, _] = row else continue
+      ends = place.replace(",", "").split('-').filter_map(metres => metres.to_int())
+      for cell in ends[0] / 1000..ends[1] / 1000 { cells.add(cell) }
+    }
+  }
+
+  1000 * cells.size
+}
+
+fn expect_part_of_whole_day(text: Str, hours: Hours) {
+  (whole, narrowed) = (report_on(text, []), report_on(text, [], hours: hours))
+  failing = metres_listed(whole, hours)
+  expect narrowed.starts_with(if failing == 0 { "None of" } else { "{failing.with_commas()} m of" })
+  for hour in 0..24 {
+    is_listed = failing > 0 and hours.start <= hour < hours.end
+    expect rows_for_hour(narrowed, hour) == if is_listed { rows_for_hour(whole, hour) } else { [] }
+  }
+
+  projects = whole.cut_text("\nProjects, ").1 else panic("no ranking")
+  expect narrowed.ends_with("\nProjects, {projects}")
+}
+
+test "any hours have the whole day's stretches for them, and its advice" (
+  base: Summer,
+  day: Unusual,
+  hours: Hours,
+) {
+  expect_part_of_whole_day(summer_file(base) + "[condition C]\n{day.entries()}", hours)
+}
+
+test "each hour of a day that fails only at night is as in the whole day's report" {
+  start = each(0..24)
+  text = summer_file(Summer { heat: 4, sun: 9, flow: 5, weeds: 9 })
+  whole = report_on(text, [])
+  expect metres_listed(whole, Hours { start: 5, end: 6 }) > 0
+  expect metres_listed(whole, Hours { start: 13, end: 14 }) == 0
+  expect_part_of_whole_day(text, Hours { start, end: start + 1 })
+}
+
+test "each condition's figures for some hours are those that it has alone" (
+  base: Summer,
+  day: Unusual,
+  hours: Hours,
+) {
+  text = summer_file(base) + "[condition C]\n{day.entries()}"
+  report = report_on(text, [], hours: hours)
+  for name in ["Base", "C"] {
+    expect_condition_row(report, name, report_on(text, [], name, hours))
+  }
 }
