@@ -1,5 +1,5 @@
 // Boils a cell's day down to the lows that it's judged by.
-import ./hours { Hour, Hours }
+import ./hours { Hour, Hours, whole_day }
 import ./water { Celsius, Oxygen, Water }
 
 pub type Level = Int where 0 <= it <= 70_000  // µg/L of oxygen
@@ -45,6 +45,7 @@ pub fn Lows.of(day: [Water]) -> Lows {
   // So a cell fails for the day exactly when it fails in some hour.
   claim result.hourly.has(result.daily)
   claim every low in result.hourly { result.daily <= low }
+  claim result.lowest_in(whole_day) == result.daily
 
   claim every water in day { water.temperature <= result.warmest }
   claim any water in day { water.temperature == result.warmest }
@@ -63,11 +64,17 @@ pub fn Lows.of(day: [Water]) -> Lows {
 }
 
 pub fn Lows.lowest_in(self, hours: Hours) -> Level {
+  claim every hour in hours.start..hours.end { result <= @hourly[hour] }
+  claim any hour in hours.start..hours.end { result == @hourly[hour] }
+
   @hourly[hours.start..hours.end].min() else panic("there is an hour")
 }
 
 // The first of these hours in which the cell has its low for them.
 pub fn Lows.worst_hour_in(self, hours: Hours) -> Hour {
+  claim hours.start <= result < hours.end and @hourly[result] == @lowest_in(hours)
+  claim every earlier in hours.start..result { @hourly[earlier] > @hourly[result] }
+
   at = @hourly[hours.start..hours.end].find(@lowest_in(hours))
     else panic("the low falls in one of the hours")
   hours.start + at

@@ -37,15 +37,17 @@ fn study_report(study: Study, project_names: [Text], hours: Hours?) -> Text {
 
   claim before project_report(_, budget) { budget == study.budget }
 
+  // Projects are judged by the whole day whatever the hours, so an afternoon can't hide a bad dawn.
+  claim before project_report(comparison, _) {
+    any compare(_, _) returned compared { identical(comparison, compared) }
+  }
+
   plan = study.plan_of(project_names)
   study.check_cells(if plan.is_empty() { plans_compared(study) } else { [plan] })
   outcomes = study.run(plan)
   report = stream_report(study.conditions, outcomes, study.limit, hours)
   if not plan.is_empty() { return "With {plan_name(plan)}:\n{report}" }
   if study.projects.is_empty() { return report }
-
-  // Projects are judged by the whole day whatever the hours, or a good afternoon could hide a bad
-  // dawn.
   "{report}\n{project_report(compare(study, outcomes), study.budget)}"
 }
 
@@ -65,6 +67,8 @@ fn report_on(
       }
     }
   }
+
+  claim before study_report(_, _, asked) { asked == hours }
 
   study = read_study(text)
   name = condition_name else return study_report(study, project_names, hours)

@@ -22,7 +22,20 @@ fn stretch_columns(outcome: Outcome, stretch: Stretch) -> List<Text> {
   [metres_text(stretch.length()), level_text(stretch.lowest), places.join(" + ")]
 }
 
+spec fn fails_in(lows: Lows, limit: Level, hours: Hours) -> Bool {
+  any hour, low in lows.hourly { hours.start <= hour < hours.end and low < limit }
+}
+
 fn failing_length(cells: [Cell], lows: [Lows], limit: Level, hours: Hours) -> Int {
+  // All the stream that fails in any of the hours is counted, once, and no other.
+  claim result
+    == range_list(0, cells.size)
+      .sum(at => if lows.get(at) is some(low) and fails_in(low, limit, hours) {
+        Int(cells[at].length)
+      } else {
+        0
+      })
+
   var failing = 0
   for at, cell in cells {
     if lows[at].lowest_in(hours) < limit { failing += cell.length }
@@ -112,6 +125,16 @@ pub fn stream_report(
 
   claim before hour_table(shown, _, _) {
     any worst_of(_) returned worst { identical(shown, worst) }
+  }
+
+  // Every failing length is for the hours that were asked for, or else for all 24.
+  claim before failing_length(_, _, judged_at, counted) {
+    judged_at == limit and counted == (asked else Hours { start: 0, end: 24 })
+  }
+
+  // The whole stream's is worked out from each cell's worst.
+  claim any failing_length(cells, lows, _, _) returned _ {
+    identical(cells, outcomes[0].cells) and identical(lows, worst_of(outcomes).lows)
   }
 
   outcome = worst_of(outcomes)
