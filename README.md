@@ -108,6 +108,29 @@ Two things can mislead:
 - **A project that overrides a condition gets credit for undoing it.** A plan goes on top of each condition, so a project's value stands where both set a key. One that sets the headwater to 120 L/s keeps it there even in the drought. The report says so, as in "Release overrides Drought on Headwater: flow_l_s." Check that the project could really deliver on such a day.
 - **One extreme condition can leave nothing to rescue.** If no plan gets a cell through that day, none gets credit for helping it on the others, and there may be no pick. "Own pick" and `--under` still show what would help on each.
 
+## Checking a reading
+The report gives each reach's oxygen at its worst hour. To compare it with a reading from another time, narrow it with `--hours`. Say that you read 5.4 mg/L at 09:20, in the poorest water of Dairy Run:
+
+    tmp/dawn examples/mill-creek.txt --hours 09:00-10:00
+
+That prints this, among other rows:
+
+    None of the 13,300 m falls below 5 mg/L between 09:00 and 10:00.
+
+    Reach       Length  Failing  Lowest mg/L   Hour  Warmest °C
+    Dairy Run  1,800 m      0 m         5.72  09:00        26.6
+
+The model's 5.72 is too high, so raise a rate that uses oxygen there, and try again. With Dairy Run's `decay_per_day` at 0.56 in place of 0.5, it gives 5.45, which is close:
+
+    sed 's/decay_per_day = 0.5/decay_per_day = 0.56/' examples/mill-creek.txt > tmp/adjusted.txt
+    tmp/dawn tmp/adjusted.txt --hours 09:00-10:00
+
+"Lowest mg/L" is for the reach's lowest cell at its lowest moment in those hours, so a reading from elsewhere in the reach may rightly be higher. The file should describe the day of the reading. If it has conditions, name that day with `--under`, or you'll get the worst of them all. `--hours` works with `--with` too.
+
+Both times are whole hours from 00:00 to 24:00, written as in the table of hours, and the first is the earlier. `08:00-10:00` covers two hours, and not the one that begins at 10:00. The opening sentence and the tables of reaches, conditions and hours are for just those hours. "Hour" is the first of them in which the reach's lowest cell, the topmost in a tie, has its low.
+
+The whole day is still simulated, and "Warmest °C" is still the whole day's. **So is all that's said about projects,** including their "Lowest mg/L", since a good afternoon mustn't hide a bad dawn. A report may therefore find nothing failing in your hours, and still pick a plan that rescues 2,800 m.
+
 ## The model
 Each cell is well mixed, and each step replaces part of it with the water from above. A step that would carry water past a whole cell is refused, with the longest one that would fit. The same day repeats until the stream does too, so there are no starting values to guess.
 
@@ -116,7 +139,7 @@ Each cell is well mixed, and each step replaces part of it with the water from a
 - **Weeds** make oxygen in the light, and respire day and night. Shade doesn't thin them by itself, so a planting project should lower `weeds_percent` too.
 - **Waste** uses oxygen as it decays. Where there's none left, it's carried on.
 
-It's a tool for comparing projects, and hasn't been checked against a real stream. The default rates are typical ones, so adjust them until it matches a dawn reading of your own. It has no separate ammonia, floating algae or withdrawals, and depth doesn't follow flow. Long cells blur a short dip, and all that enters a cell is mixed through the whole of it, so a spring can hide a discharge just above it. Before you decide, halve `cell_m` and `step_s` and see that the ranking holds.
+It's a tool for comparing projects, and hasn't been checked against a real stream. The default rates are typical ones, so adjust them until it matches [a reading of your own](#checking-a-reading), best of all one at dawn. It has no separate ammonia, floating algae or withdrawals, and depth doesn't follow flow. Long cells blur a short dip, and all that enters a cell is mixed through the whole of it, so a spring can hide a discharge just above it. Before you decide, halve `cell_m` and `step_s` and see that the ranking holds.
 
 ## What's proved, and what's only tested
 These are proved for every input on which the code returns:
@@ -127,6 +150,7 @@ These are proved for every input on which the code returns:
 - **The daily cycle.** A cell's day is accepted only if each step leads to the next, and the last leads back to within 0.0000001 of the first. That such a day is found is only tested, and a pond that drifts more slowly than that is taken as settled.
 - **Lows.** Each hour's low is the lowest of that hour's steps. The daily low is the lowest of all the steps, and so of the hours.
 - **Conditions.** Each is simulated by itself, in its own weather. The lows that the reaches and the hours are reported by are each cell's lowest under any condition, and its warmest is its highest. Applying a condition's changes, and the table of each one's figures, are only tested: tests compare that table and `--under` with files that describe one day each.
+- **Hours.** A cell's low for some hours is the lowest of those hours' lows, and its hour is the first of them that has it. For all 24, that's its daily low. The length for the opening sentence counts every cell that fails in any of those hours, under any condition, and no other. Projects are scored by the whole day whatever the hours. Reading `--hours`, choosing a reach's lowest cell and listing the hours are only tested: tests compare each hour's stretches with those of the whole day's report.
 - **Stretches.** Every cell below the limit is in just one stretch, and no part of a healthy cell is in any. Two that touch are in the same one, and none goes on past a healthy cell. A stretch's length and low are those of its cells. Giving each hour its own lows, naming the reaches and the table of reaches are only tested.
 - **Scores.** A plan is compared with today's stream, cell for cell, by the daily low and at the study's limit. A cell fails if it does under any condition. What a plan rescues is the failing length today less the failing length after it, so stream that still fails under one condition is never credited. Its cost is that of its projects. A cell is harmed if, under any one condition, it passed and now fails, or it failed and its daily low falls by 0.5 mg/L or more. Every harmed cell counts against the plan just once: as made worse if it fails today, and otherwise as made to fail. A plan's score under one condition alone follows the same rules. Applying a project's changes is only tested, apart from leaving every length alone.
 - **Pairs.** Unless the run is refused, every project is scored, and so is every pair within the budget that neither sets a key to two values nor leaves a cell dry under any condition. No other pair is. Listing those that weren't tried, and the projects that override a condition, is only tested.

@@ -54,3 +54,12 @@ diff - summary <<'END'
 Under Drought:
 8,400 m of 13,300 m falls below 5 mg/L at some time of day.
 END
+
+"$PROGRAM" "$example" --hours 09:00-10:00 > out
+grep -qxF 'None of the 13,300 m falls below 5 mg/L between 09:00 and 10:00.' out
+grep -qxF 'Dairy Run  1,800 m      0 m         5.72  09:00        26.6' out
+sed -n '/^Projects, /,$p' out | diff ranking -
+
+sed 's/decay_per_day = 0.5/decay_per_day = 0.56/' "$example" > adjusted.txt
+"$PROGRAM" adjusted.txt --hours 09:00-10:00 > out
+grep -qxF 'Dairy Run  1,800 m      0 m         5.45  09:00        26.6' out
