@@ -142,23 +142,30 @@ Each cell is well mixed, and each step replaces part of it with the water from a
 It's a tool for comparing projects, and hasn't been checked against a real stream. The default rates are typical ones, so adjust them until it matches [a reading of your own](#checking-a-reading), best of all one at dawn. It has no separate ammonia, floating algae or withdrawals, and depth doesn't follow flow. Long cells blur a short dip, and all that enters a cell is mixed through the whole of it, so a spring can hide a discharge just above it. Before you decide, halve `cell_m` and `step_s` and see that the ranking holds.
 
 ## What's proved, and what's only tested
-These are proved for every input on which the code returns:
+Each rule here is proved of one part of the program, for every input on which that part gives an answer. The parts that join them aren't all proved, as the second list says.
 - **Cells.** They cover each reach with no gap or overlap, and each flows into the one below it. A cell's volume is its length times its width and depth, and its flow is its own inflows and all that flows into it.
-- **Steps.** Cells are refused exactly when one is dry or a step would carry more water than it holds, and no plan is simulated on such cells. Of a plan's cells, the one that's blamed for a step needs the shortest. Choosing the condition and the plan to blame, and turning a refusal into its message, are only tested.
-- **Oxygen.** No mixing or step makes it negative. Waste decays at its full rate, or else as far as the oxygen that respiration leaves will go. What the two use is gone from the water, and apart from the trade with the air, no other is lost below 70 mg/L. These balances hold to within rounding.
-- **Mixing.** When two flows join, the warmth, waste and oxygen of the mixture are their means by flow, to within rounding. What's mixed for a cell adds up to exactly its flow. That it's the right water, and replaces the right share of the cell, is only tested.
-- **The daily cycle.** A cell's day is accepted only if each step leads to the next, and the last leads back to within 0.0000001 of the first. That such a day is found is only tested, and a pond that drifts more slowly than that is taken as settled.
-- **Lows.** Each hour's low is the lowest of that hour's steps. The daily low is the lowest of all the steps, and so of the hours.
-- **Conditions.** Each is simulated by itself, in its own weather. The lows that the reaches and the hours are reported by are each cell's lowest under any condition, and its warmest is its highest. Applying a condition's changes, and the table of each one's figures, are only tested: tests compare that table and `--under` with files that describe one day each.
-- **Hours.** A cell's low for some hours is the lowest of those hours' lows, and its hour is the first of them that has it. For all 24, that's its daily low. The length for the opening sentence counts every cell that fails in any of those hours, under any condition, and no other. Projects are scored by the whole day whatever the hours. Reading `--hours`, choosing a reach's lowest cell and listing the hours are only tested: tests compare each hour's stretches with those of the whole day's report.
-- **Stretches.** Every cell below the limit is in just one stretch, and no part of a healthy cell is in any. Two that touch are in the same one, and none goes on past a healthy cell. A stretch's length and low are those of its cells. Giving each hour its own lows, naming the reaches and the table of reaches are only tested.
-- **Scores.** A plan is compared with today's stream, cell for cell, by the daily low and at the study's limit. A cell fails if it does under any condition. What a plan rescues is the failing length today less the failing length after it, so stream that still fails under one condition is never credited. Its cost is that of its projects. A cell is harmed if, under any one condition, it passed and now fails, or it failed and its daily low falls by 0.5 mg/L or more. Every harmed cell counts against the plan just once: as made worse if it fails today, and otherwise as made to fail. A plan's score under one condition alone follows the same rules. Applying a project's changes is only tested, apart from leaving every length alone.
-- **Pairs.** Unless the run is refused, every project is scored, and so is every pair within the budget that neither sets a key to two values nor leaves a cell dry under any condition. No other pair is. Listing those that weren't tried, and the projects that override a condition, is only tested.
-- **The ranking.** It keeps every project, and never puts one that rescues stream below one that rescues less for the money. Ties in value go to the larger rescue. Keeping the file's order after that is only tested.
-- **The pick.** It's made from all the projects and pairs that were scored, is within the budget, and rescues more stream than it makes worse. No affordable plan beats it on metres rescued less metres made worse, or equals it for less money. One is picked whenever an affordable plan rescues more than it makes worse. Taking the first of plans that also cost the same is only tested, and so is the table "Each condition alone".
+- **Steps.** Cells are refused exactly when one is dry or a step would carry more water than it holds, and no plan is simulated on such cells. Of a plan's cells, the one that's blamed for a step needs the shortest.
+- **Oxygen.** It never goes negative. Waste decays at its full rate, unless respiration leaves too little oxygen for that. What the two use is gone from the water. No other oxygen is lost, apart from rounding, except to the air or as bubbles above 70 mg/L.
+- **Mixing.** When two flows join, the warmth, waste and oxygen of the mixture are their means by flow, to within rounding. What's mixed for a cell adds up to exactly its flow.
+- **The daily cycle.** In a cell's day, each step leads to the next. That the day ends within 0.0000001 of where it began is checked for every cell on every run, so a pond that drifts more slowly than that is taken as settled.
+- **Lows.** An hour's low is the lowest of that hour's steps. The low for several hours, or for the day, is the lowest of their lows, and the worst hour is the first that has it.
+- **Conditions.** Each is simulated by itself, in its own weather. The tables of reaches and hours are made from each cell's lowest oxygen and highest temperature under any of them.
+- **The failing length.** It counts every cell that fails in any of the hours asked for, under any condition, and no other.
+- **Stretches.** Every cell below the limit is in just one stretch, and no part of a healthy cell is in any. Failing cells that touch are in the same stretch, and none goes on past a healthy cell. A stretch's length and low are those of its cells.
+- **Scores.** A plan is compared with today's stream, cell for cell, at your limit and by the daily low, even with `--hours`. It rescues the failing length today less the failing length after it, where a cell fails if it does under any condition. Its cost is that of its projects. Its score under one condition alone follows the same rules.
+- **Harm.** A cell is harmed if, under any one condition, it passed and now fails, or it failed and its daily low falls by 0.5 mg/L or more. Every harmed cell counts against the plan just once: as made worse if it fails today, and otherwise as made to fail.
+- **Pairs.** Every project is scored, and so is every pair within the budget that neither sets a key to two values nor leaves a cell dry under any condition. No other pair is.
+- **The ranking.** It keeps every project, and never puts one that rescues stream below one that rescues less for the money. Ties in value go to the larger rescue.
+- **The pick.** Of the scored plans within the budget, it has the most metres rescued less metres made worse, and is the cheapest that does. There's a pick exactly when that figure is above zero.
 
-The proofs start from the study that was read, and stop before the text that's printed. Reading the file, `--with`, printing the report and the exit codes are only tested. So is it that a sound file gets a report, and not a refusal. Tests run whole files at several limits and under several conditions, and compare the printed pick, and the length that each row says it makes worse, with every plan worked out by hand.
+These are only tested:
+- **Reading** the file and the command line, and that a sound file gets a report and not a refusal.
+- **Changes.** That a project's or a condition's changes are applied, and reach the simulation. That they leave every length alone is proved.
+- **The simulation as a whole.** That's the weather and the rates, that each cell takes in the right share of the right water, that its daily cycle is found, and that the lows it's judged by come from its own day.
+- **What goes in the report.** That includes listing each hour's stretches from that hour's lows and at your limit, the rows for reaches and conditions, "Each condition alone", and the lines on overrides and untried pairs.
+- **Ties** that go by the file's order, and which condition and plan a refusal blames.
+- **Printing** the report and the messages, and the exit codes.
 
-The weather and the rates are only tested too, and so is the simulation as a whole: against published saturation values, the Streeter-Phelps sag curve, a whole stream's oxygen budget, and a plain model that steps all the cells together.
+Tests compare the simulation with published saturation values, the Streeter-Phelps sag curve, a whole stream's oxygen budget, and a plain model that steps all the cells together. They compare the printed pick, and what each row says it makes worse, with every plan worked out by hand, at several limits and under several conditions. They also compare each condition's figures and `--under` with files of one day each, and the stretches for `--hours` with the whole day's.
 
 That each rate is in range, that reaches and cells come in downstream order, and that each inflow is on its reach, is checked at run time.
