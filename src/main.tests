@@ -590,6 +590,58 @@ test "harm that equals the rescue isn't picked, and is the last remark" with sce
   })
 }
 
+test "a pick that ruins healthy stream says so in the last line" with scenarios {
+  with_tool(() => {
+    stream = river(none) + arm("East", 1100, "4.9") + arm("West", 1000, "9")
+    projects = """
+      [project Swap]
+      cost = 1000
+      East spring: oxygen_mg_l = 5
+      West spring: oxygen_mg_l = 0
+      """
+    ranking = """
+         Project   Cost  Rescued  m per 1,000  Lowest mg/L
+      1  Swap     1,000    100 m        100.0         0.00  makes 1,000 m fail that passes now
+
+      Helps most: Swap, which rescues 100 m for 1,000, but makes 1,000 m fail that passes now.
+      """
+    expect_ranking(stream, projects, ranking)
+  })
+}
+
+test "a pick that does both kinds of harm gives both in the last line" with scenarios {
+  with_tool(() => {
+    arms = arm("East", 1000, "4")
+      + arm("West", 300, "9")
+      + arm("North", 200, "4")
+      + arm("South", 600, "4")
+    projects = """
+      [project Divert]
+      cost = 3000
+      East spring: oxygen_mg_l = 6
+      West spring: oxygen_mg_l = 4
+      [project Dredge]
+      cost = 2000
+      South spring: oxygen_mg_l = 6
+      North spring: oxygen_mg_l = 3
+      """
+    (lost, worse) = ("makes 300 m fail that passes now", "makes 200 m worse that fails now")
+    pick = "Divert + Dredge, which rescues 1,300 m for 5,000"
+    ranking = """
+         Project   Cost  Rescued  m per 1,000  Lowest mg/L
+      1  Dredge   2,000    600 m        300.0         3.00  {worse}
+      2  Divert   3,000    700 m        233.3         4.00  {lost}
+
+      Pairs, by stream rescued (best 1 of 1 tried)
+         Project           Cost  Rescued  m per 1,000  Lowest mg/L
+      1  Divert + Dredge  5,000  1,300 m        260.0         3.00  {lost}; {worse}
+
+      Helps most within the budget of 5,000: {pick}, but {lost} and {worse}.
+      """
+    expect_ranking(river(5000) + arms, projects, ranking)
+  })
+}
+
 test "a pair can make water worse that neither project does alone" with scenarios {
   with_tool(() => {
     stream = river(none)
