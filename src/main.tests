@@ -248,7 +248,7 @@ fn ditch_levels(plan: [Offer]) -> List<Int> {
 }
 
 // A plan as it's worked out by hand. `projects` are positions in the file.
-data Tally { projects: List<Int>, cost: Int, rescued: Int, worse: Int }
+data Tally { projects: List<Int>, cost: Int, rescued: Int, lost: Int, worse: Int }
 
 fn Tally.name(self) -> Text { @projects.map(at => "P{at}").join(" + ") }
 
@@ -262,19 +262,27 @@ fn plans_among(count: Int) -> List<List<Int>> {
   plans
 }
 
-// Returns the metres rescued and the metres made worse, from the level of each part of a stream.
-fn rescued_and_worse(lengths: [Int], today: [Int], after: [Int], limit: Int) -> (Int, Int) {
-  var rescued = 0, worse = 0
+// Returns the metres rescued, made to fail and made worse, from the level of each part of a stream.
+fn rescue_and_harm(lengths: [Int], today: [Int], after: [Int], limit: Int) -> (Int, Int, Int) {
+  var rescued = 0, lost = 0, worse = 0
   for at, metres in lengths {
     if today[at] < limit { rescued += metres }
     if after[at] < limit { rescued -= metres }
+    if after[at] < limit <= today[at] { lost += metres }
     if today[at] < limit and after[at] + 500 <= today[at] { worse += metres }
   }
 
-  (rescued, worse)
+  (rescued, lost, worse)
 }
 
-fn harm_text(plan: Tally) -> Text { "makes {plan.worse.with_commas()} m worse that fails now" }
+// All the harm that a plan does, with `separator` between its kinds.
+fn harm_text(plan: Tally, separator: Str) -> Text {
+  kinds = [(plan.lost, "fail that passes now"), (plan.worse, "worse that fails now")]
+  kinds
+    .filter(kind => kind.0 > 0)
+    .map(((metres, what)) => "makes {metres.with_commas()} m {what}")
+    .join(separator)
+}
 
 fn last_line_for(affordable: [Tally], budget: Price?) -> Text {
   within_budget = if budget is some(most) { " within the budget of {most}" } else { "" }
@@ -287,11 +295,13 @@ fn last_line_for(affordable: [Tally], budget: Price?) -> Text {
     return "No project or pair{within_budget} rescues more stream than it makes worse."
   }
 
+  harm = harm_text(best, " and ")
   "Helps most{within_budget}: {best.name()}, which rescues {best.rescued.with_commas()} m "
-    + if best.worse == 0 { "for {best.cost}." } else { "for {best.cost}, but {harm_text(best)}." }
+    + if harm.is_empty() { "for {best.cost}." } else { "for {best.cost}, but {harm}." }
 }
 
-// Every project is listed, every row owns up to its harm, and the last line names the best plan.
+// Every project is listed, every row owns up to its harm, and the last line names the best plan and
+// all of its harm.
 fn expect_sound_advice(report: Str, plans: [Tally], budget: Price?) {
   lines = report.lines()
   for plan in plans {
@@ -300,7 +310,8 @@ fn expect_sound_advice(report: Str, plans: [Tally], budget: Price?) {
       continue
     }
 
-    expect if plan.worse > 0 { row.ends_with(harm_text(plan)) } else { not row.contains("worse") }
+    harm = harm_text(plan, "; ")
+    expect row.ends_with(harm) and row.count("makes") == harm.count("makes")
   }
 
   affordable = plans.filter(plan => not (budget is some(most) and plan.cost > most))
@@ -312,9 +323,9 @@ fn expect_best_plan(offers: [Offer], limit: Milligrams, budget: Price?) {
   for projects in plans_among(offers.size) {
     plan = projects.map(at => offers[at])
     if plan is [a, b] and a.source == b.source and a.oxygen != b.oxygen { continue }
-    (rescued, worse) =
-      rescued_and_worse(metres_below, ditch_levels([]), ditch_levels(plan), 1000 * limit)
-    plans.push(Tally { projects, cost: plan.sum(offer => offer.cost), rescued, worse })
+    (rescued, lost, worse) =
+      rescue_and_harm(metres_below, ditch_levels([]), ditch_levels(plan), 1000 * limit)
+    plans.push(Tally { projects, cost: plan.sum(offer => offer.cost), rescued, lost, worse })
   }
 
   expect_sound_advice(report_on(offers_file(offers, limit, budget), []), plans, budget)
@@ -485,7 +496,7 @@ fn trades_file(arms: [Arm], trades: [Trade], budget: Price?) -> Text {
   text
 }
 
-test "harm to failing water is always shown, and weighed against the rescue" (
+test "harm of both kinds is always shown, and weighed against the rescue" (
   arms: [Arm; 4],
   trades: [Trade; 4],
   budget: Price?,
@@ -500,8 +511,8 @@ test "harm to failing water is always shown, and weighed against the rescue" (
       plan.filter_map(trade => trade.springs[at]).first()?.level else today[at]
     })
 
-    (rescued, worse) = rescued_and_worse(lengths, today, after, 5000)
-    plans.push(Tally { projects, cost: plan.sum(trade => trade.cost), rescued, worse })
+    (rescued, lost, worse) = rescue_and_harm(lengths, today, after, 5000)
+    plans.push(Tally { projects, cost: plan.sum(trade => trade.cost), rescued, lost, worse })
   }
 
   expect_sound_advice(report_on(trades_file(arms, trades, budget), []), plans, budget)
@@ -1147,15 +1158,24 @@ fn twin_metres_failing(levels: [List<Int>]) -> Int {
   failing
 }
 
+fn twin_metres_lost(today: [List<Int>], after: [List<Int>]) -> Int {
+  var lost = 0
+  for at, metres in twin_metres {
+    if today.all(day => day[at] >= 5000) and after.any(day => day[at] < 5000) { lost += metres }
+  }
+
+  lost
+}
+
 // Harm is what any one condition alone would count as lost or as made worse.
 fn twin_metres_worse(today: [List<Int>], after: [List<Int>]) -> Int {
   var worse = 0
   for at, metres in twin_metres {
     alone = List.filled_by(today.size, day => {
-      rescued_and_worse([metres], [today[day][at]], [after[day][at]], 5000)
+      rescue_and_harm([metres], [today[day][at]], [after[day][at]], 5000)
     })
 
-    if today.any(day => day[at] < 5000) and alone.any(found => found.0 < 0 or found.1 > 0) {
+    if today.any(day => day[at] < 5000) and alone.any(found => found.1 > 0 or found.2 > 0) {
       worse += metres
     }
   }
@@ -1195,10 +1215,11 @@ test "a good day hides neither a bad one nor harm, whatever the conditions and p
     after = twin_levels(base, days, plan)
     cost = plan.sum(remedy => remedy.cost)
     rescued = twin_metres_failing(today) - twin_metres_failing(after)
-    plans.push(Tally { projects, cost, rescued, worse: twin_metres_worse(today, after) })
+    (lost, worse) = (twin_metres_lost(today, after), twin_metres_worse(today, after))
+    plans.push(Tally { projects, cost, rescued, lost, worse })
     for day, edit own in alone {
-      (own_rescue, own_worse) = rescued_and_worse(twin_metres, today[day], after[day], 5000)
-      own.push(Tally { projects, cost, rescued: own_rescue, worse: own_worse })
+      (own_rescue, own_lost, own_worse) = rescue_and_harm(twin_metres, today[day], after[day], 5000)
+      own.push(Tally { projects, cost, rescued: own_rescue, lost: own_lost, worse: own_worse })
     }
   }
 
