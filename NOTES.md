@@ -11,7 +11,7 @@
 5. Projects are judged by the daily low, so a good afternoon never hides a bad dawn. That holds with `--hours` too.
 6. A project that rescues more for the money is never ranked below one that rescues less, and we're never told to buy what we can't afford.
 7. We're never told to buy a plan that makes as much stream worse as it rescues, or more.
-8. Every plan that's listed or picked says how much failing stream it makes worse, if any.
+8. Every plan that's listed or picked says how much healthy stream it makes fail and how much failing stream it makes worse, if any. So the last line gives all the harm that the pick does, of both kinds.
 9. No affordable plan that was tried beats the pick on metres rescued less metres made worse.
 10. A good day never hides a bad one: stream that fails under any condition is reported, and is never counted as rescued.
 11. Stream that a plan harms under any one condition always counts against it.

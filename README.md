@@ -21,11 +21,11 @@ The last line shows the stream as it would be after those projects. The one befo
 
     Helps most within the budget of 40,000: Plant willows + Dairy lagoon, which rescues 2,800 m for 39,000.
 
-"Rescued" is the stream whose daily low rises to the limit, less any that falls below it. Each pair that the budget covers is simulated together, since two projects may rescue the same water.
+"Rescued" is the stream whose daily low rises to the limit, less any that falls below it. A plan that takes any below it has a remark like "makes 300 m fail that passes now". Each pair that the budget covers is simulated together, since two projects may rescue the same water.
 
-A plan, which is one project or a pair, *makes a cell worse* if the cell fails today and the plan lowers its daily low by 0.5 mg/L or more, with both lows taken to the nearest 0.001. Such a plan has a remark like "makes 200 m worse that fails now", in the tables and in the last line if it's picked. A smaller fall isn't counted, even from 0.4 mg/L to 0, so look at the pick with `--with` before you buy it. Nor is a fall in another hour, or in a cell that passes today.
+A plan, which is one project or a pair, *makes a cell worse* if the cell fails today and the plan lowers its daily low by 0.5 mg/L or more, with both lows taken to the nearest 0.001. Such a plan has a remark like "makes 200 m worse that fails now". A smaller fall isn't counted, even from 0.4 mg/L to 0, so look at the pick with `--with` before you buy it. Nor is a fall in another hour, or in a cell that passes today.
 
-The pick is the affordable plan with the most metres rescued less metres made worse, and that has to be above zero. A tie goes to the cheaper plan. The tables are ordered without regard to what's made worse, so the pick may not be at the top, or among the five pairs that are listed.
+The pick is the affordable plan with the most metres rescued less metres made worse, and that has to be above zero. A tie goes to the cheaper plan. The tables are ordered without regard to what's made worse, so the pick may not be at the top, or among the five pairs that are listed. The last line gives both kinds of harm that it does, as in ", but makes 300 m fail that passes now and makes 200 m worse that fails now."
 
 It exits with 0 after a report, 1 if it refuses what the file describes or what `--with` or `--under` names, 2 for a wrong command line or an unreadable file, and 3 if output was lost.
 
@@ -166,6 +166,6 @@ These are only tested:
 - **Ties** that go by the file's order, and which condition and plan a refusal blames.
 - **Printing** the report and the messages, and the exit codes.
 
-Tests compare the simulation with published saturation values, the Streeter-Phelps sag curve, a whole stream's oxygen budget, and a plain model that steps all the cells together. They compare the printed pick, and what each row says it makes worse, with every plan worked out by hand, at several limits and under several conditions. They also compare each condition's figures and `--under` with files of one day each, and the stretches for `--hours` with the whole day's.
+Tests compare the simulation with published saturation values, the Streeter-Phelps sag curve, a whole stream's oxygen budget, and a plain model that steps all the cells together. They compare the printed pick, and the harm that it and each row own up to, with every plan worked out by hand, at several limits and under several conditions. They also compare each condition's figures and `--under` with files of one day each, and the stretches for `--hours` with the whole day's.
 
 That each rate is in range, that reaches and cells come in downstream order, and that each inflow is on its reach, is checked at run time.

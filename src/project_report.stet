@@ -15,18 +15,23 @@ fn value_text(score: Score) -> Text {
   (F64(score.rescued()) * 1000.0 / F64(score.cost)).to_fixed(1).with_commas()
 }
 
-fn worsened_text(score: Score) -> Text {
-  "makes {metres_text(score.worsened)} worse that fails now"
-}
-
-fn remarks(score: Score, budget: Money?) -> Text {
+// Each kind of harm that the plan does, for its row and for the last line.
+fn harms(score: Score) -> List<Text> {
   var parts = List<Text>()
-  if not is_affordable(score.cost, budget) { parts.push("over budget") }
   if score.lost > 0 {
     parts.push("makes {metres_text(score.lost)} fail that passes now")
   }
 
-  if score.worsened > 0 { parts.push(worsened_text(score)) }
+  if score.worsened > 0 {
+    parts.push("makes {metres_text(score.worsened)} worse that fails now")
+  }
+
+  parts
+}
+
+fn remarks(score: Score, budget: Money?) -> Text {
+  var parts = harms(score)
+  if not is_affordable(score.cost, budget) { parts.insert(0, "over budget") }
   parts.join("; ")
 }
 
@@ -86,7 +91,8 @@ fn verdict(comparison: Comparison, budget: Money?) -> Text {
     return "No project or pair{within_budget} leaves less of the stream failing.\n"
   }
 
-  caveat = if best.worsened > 0 { ", but {worsened_text(best)}" } else { "" }
+  harm = harms(best).join(" and ")
+  caveat = if harm.is_empty() { "" } else { ", but {harm}" }
   "Helps most{within_budget}: {best.name}, "
     + "which rescues {metres_text(best.rescued())} for {best.cost.with_commas()}{caveat}.\n"
 }
