@@ -1,14 +1,14 @@
 # Notes
 
 ## Open questions about the spec
-- Should `--hours` narrow the projects' figures too? Its ticket says that "the report's figures" go by the low in those hours, but SPEC.md and rule 5 judge projects by the daily low, and the ticket doesn't name that rule. Judged by an afternoon, a plan that ruins the dawn could be picked. So the rule stands, and all that's printed about projects is the same with `--hours` as without it.
+None.
 
 ## Rules that must always hold
 1. A step that would carry water past a whole cell is refused, and no step is refused for that unless it would.
 2. Oxygen never goes negative, and waste doesn't rot away on oxygen that isn't there. Oxygen that waste or respiration uses is gone, and can't be used by the other.
 3. Where waters meet, each counts by its flow. Mixing makes and loses no warmth, waste or oxygen.
 4. Every failing cell is reported, no healthy cell is, and failing cells that touch are one stretch. With `--hours`, the cells to report, here and in rule 10, are those that fail in those hours.
-5. Projects are judged by the daily low, so a good afternoon never hides a bad dawn. That holds with `--hours` too.
+5. Projects are judged by the daily low, so a good afternoon never hides a bad dawn. `--hours` doesn't narrow their figures.
 6. A project that rescues more for the money is never ranked below one that rescues less, and we're never told to buy what we can't afford.
 7. We're never told to buy a plan that makes as much stream worse as it rescues, or more.
 8. Every plan that's listed or picked says how much healthy stream it makes fail and how much failing stream it makes worse, if any. So the last line gives all the harm that the pick does, of both kinds.
