@@ -788,6 +788,7 @@ test "a stream that's healthy under every condition still lists them" with scena
 }
 
 const mill_creek: Str = embed "../examples/mill-creek.txt"
+const hard_days: Str = embed "../examples/hard-days.txt"
 
 test "--with shows a plan's worst under a drought and a heat wave" with scenarios {
   with_tool(() => {
@@ -1061,8 +1062,8 @@ test "the pick for all conditions needn't be Base's, and overriding one is noted
         """,
     }
 
-    expect not run_command(each("in --under Drought", "in --with 'Aerate west'")).stdout
-      .contains("overrides")
+    options = each("--under Base", "--with 'Aerate west'", "--under Drought --with 'Aerate west'")
+    expect not run_command("in {options}").stdout.contains("overrides")
   })
 }
 
@@ -1095,6 +1096,63 @@ test "overrides go by project and then by condition, and name the project's firs
     Drip overrides Stale on Spring: oxygen_mg_l.
     Pump + Drip wasn't tried,
     """)
+}
+
+test "--under says that a release wins by undoing the drought" with scenarios {
+  with_tool(() => {
+    release = "[project Release]\ncost = 1000\nHeadwater: flow_l_s = 120\n"
+    write_file("in", mill_creek + hard_days + release)
+    report = run_command("in --under Drought").stdout
+    expect has_row(report, "1 Release 1,000 5,400 m 5,400.0 0.00")
+    expect report.ends_with("""
+
+      Release overrides Drought on Headwater: flow_l_s.
+      Plant willows + Cut weeds wasn't tried, as both set Meadow: weeds_percent.
+      Helps most within the budget of 40,000: Plant willows + Release, which rescues 7,100 m for 25,000.
+
+      """)
+  })
+}
+
+test "--under names the overrides of its own condition, and of no other" with scenarios {
+  with_tool(() => {
+    write_file(
+      "in",
+      river(none) + arm("East", 500, "6") + arm("West", 300, "6") + """
+        [condition Storm]
+        East spring: oxygen_mg_l = 3
+        West spring: flow_l_s = 30
+        [condition Drought]
+        East spring: flow_l_s = 10
+        East spring: oxygen_mg_l = 4
+        West spring: oxygen_mg_l = 4
+        [project Aerate west]
+        cost = 1000
+        West spring: flow_l_s = 25
+        West spring: oxygen_mg_l = 7
+        [project Aerate east]
+        cost = 2000
+        East spring: flow_l_s = 10
+        East spring: oxygen_mg_l = 7
+        [project Widen west]
+        cost = 500
+        West spring: flow_l_s = 40
+        """,
+    )
+
+    untried = "Aerate west + Widen west wasn't tried, as both set West spring: flow_l_s."
+    expect run_command("in --under Base").stdout
+      .ends_with("\n\n{untried}\nNo project or pair leaves less of the stream failing.\n")
+    expect run_command("in --under Drought --hours 05:00-07:00").stdout.ends_with("""
+
+
+      Aerate west overrides Drought on West spring: oxygen_mg_l.
+      Aerate east overrides Drought on East spring: oxygen_mg_l.
+      {untried}
+      Helps most: Aerate west + Aerate east, which rescues 800 m for 3,000.
+
+      """)
+  })
 }
 
 // Three arms each have two inflows of the same flow, so an arm's level is the mean of their oxygen.
@@ -1376,8 +1434,6 @@ test "--hours needs a value, and can't be given twice" with scenarios {
     expect result.stderr.starts_with("dawn: --hours")
   })
 }
-
-const hard_days: Str = embed "../examples/hard-days.txt"
 
 test "each condition's figures are for the hours too" with scenarios {
   with_tool(() => {
