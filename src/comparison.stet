@@ -286,6 +286,19 @@ pub fn compare(study: Study, today: [Outcome]) -> Comparison {
     }
   }
 
+  // However many conditions there are, each project that overrides one of them is named.
+  claim if succeeds {
+    every project in projects {
+      every condition in study.conditions {
+        if project.clash_with(condition.changes) is not none {
+          any found in result.overrides {
+            found.project == project.name and found.condition == condition.name
+          }
+        }
+      }
+    }
+  }
+
   (pairs, clashes) = affordable_pairs(study)
   Comparison {
     singles: parallel.map(study.projects, project => score_of(study, [project], today)),

@@ -1302,6 +1302,42 @@ test "a good day hides neither a bad one nor harm, whatever the conditions and p
   }
 }
 
+// The line for a project that gives an inflow another value than a condition does, if it does.
+fn override_line(project: Int, remedy: Remedy, condition: Str, day: [Tweak]) -> Text? {
+  for inflow in 0..6 {
+    if oxygen_set(day, inflow) is some(theirs)
+        and oxygen_set(remedy.tweaks, inflow) is some(own)
+        and own != theirs {
+      return "P{project} overrides {condition} on In{inflow}: oxygen_mg_l."
+    }
+  }
+
+  none
+}
+
+test "a ranking names each project that overrides a condition that it's made under" (
+  base: [Milligrams; 6],
+  days: [[Tweak; 2]; 2],
+  remedies: [Remedy; 3],
+  budget: Price?,
+) {
+  text = twins_file(base, days, remedies, budget)
+  choices: List<Text?> = [none, "Base", "C1", "C2"]
+  for under in choices {
+    var expected = List<Text>()
+    for project, remedy in remedies {
+      for at, day in days {
+        name = "C{at + 1}"
+        if under is some(only) and only != name { continue }
+        expected.push(override_line(project, remedy, name, day) else continue)
+      }
+    }
+
+    lines = report_on(text, [], under).lines().map(line => "{line}")
+    expect lines.filter(line => line.contains(" overrides ")) == expected
+  }
+}
+
 // A day in a weedy ditch, on which the weather and the flow do matter.
 data Summer { heat: Notch, sun: Notch, flow: Notch, weeds: Notch }
 
@@ -1340,7 +1376,8 @@ test "each condition's figures are those of a file that describes only that day"
   days: [Unusual; 2],
   is_cut: Bool,
 ) {
-  var text = summer_file(base), files: List<(Text, Text)> = [("Base", summer_file(base))]
+  var text = summer_file(base)
+  var files: List<(Text, Text, Bool)> = [("Base", summer_file(base), false)]
   for at, day in days {
     text += "[condition C{at}]\n{day.entries()}"
     summer = Summer {
@@ -1350,14 +1387,21 @@ test "each condition's figures are those of a file that describes only that day"
       weeds: day.weeds else base.weeds,
     }
 
-    files.push(("C{at}", summer_file(summer)))
+    files.push(("C{at}", summer_file(summer), day.weeds is not none))
   }
 
   names: List<Text> = if is_cut { ["Cut"] } else { [] }
   report = report_on(text, names)
-  for (name, file) in files {
+  for (name, file, sets_weeds) in files {
     only_day = report_on(file, names)
-    expect report_on(text, names, name) == "Under {name}:\n{only_day}"
+
+    // The line on an override is all that a file of one day lacks.
+    var expected = only_day.lines().map(line => "{line}\n")
+    if sets_weeds and not is_cut {
+      expected.insert(expected.size - 1, "Cut overrides {name} on Ditch: weeds_percent.\n")
+    }
+
+    expect report_on(text, names, name) == "Under {name}:\n{expected.join("")}"
     expect_condition_row(report, name, only_day)
   }
 }
