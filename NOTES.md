@@ -18,6 +18,7 @@ None.
 12. Each condition's own failing length and lows are just what a file describing only that day would give.
 13. An hour's stretches are the same with `--hours` as without it.
 14. With `--hours`, the opening sentence counts all the stream that fails in any of those hours, and no other.
+15. Whenever projects are ranked under a condition, each one that overrides it is named.
 
 ## Other rules that a user would notice
 - Oxygen is compared with the limit to the nearest 0.001 mg/L, and a cell that's exactly at the limit passes. It's printed rounded down.
@@ -41,7 +42,7 @@ None.
 - If the step is too long for any project or pair that's tried, under any condition, the whole run is refused. The condition and plan that are named are those that need the shortest step, so the advised step suits them all. A tie names the earlier condition. With `--with`, only that plan is tried.
 - A refusal for a dry or unsettled cell, or for the step, begins with its condition and then its plan, as in "under Drought, with Cap, ". Base isn't named. Any other condition is, even with `--under`.
 - A condition's mistake is given at its own line. If a key that it leaves to `[day]` no longer fits, as when `air_low_c` is raised above the day's `air_high_c`, the line is the condition's heading.
-- A project that overrides a condition gets its line even if it's over budget. The lines go by project and then by condition, in the file's order, and each names the project's first such key. `--with` prints none.
+- A project that overrides a condition gets its line even if it's over budget. The lines go by project and then by condition, in the file's order, and each names the project's first such key. They come before any "wasn't tried" lines. `--under` prints just its own condition's, so none for Base, and `--with` prints none.
 - A cell that's too still to settle into a daily cycle in 100 simulated years is refused.
 - Names are matched exactly, and can't contain `=`. Reaches and inflows share one set of names, which can't begin with `#` or `[`, or end with a lone `#`. Projects have a set of their own, and so do conditions, where only `Base` with that spelling is taken. Spaces of any kind around a name, a key or a value are ignored.
 - Lines end with LF or CR LF. Any other line break in the middle of one is refused, even in a comment.

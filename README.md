@@ -102,10 +102,10 @@ Apart from those two tables, the report goes by each cell's lowest oxygen and hi
 
 "Pick rescues" is what the pick rescues under that condition alone, which may be negative, or "-" if there's no pick. "Own pick" is what would be picked, from the plans tried, if that were the only condition. A pair that dries a reach under any condition isn't tried.
 
-`--under` prints the condition's name, and then the report of a file that describes only that day. It works with `--with`, and `--under Base` works on any file. The other conditions are read, but not simulated, so it may try a pair that the full report left out.
+`--under` prints the condition's name, and then the report of a file that describes only that day, with one addition: the lines on projects that override that condition, which are explained below. It works with `--with`, and `--under Base` works on any file. The other conditions are read, but not simulated, so it may try a pair that the full report left out.
 
 Two things can mislead:
-- **A project that overrides a condition gets credit for undoing it.** A plan goes on top of each condition, so a project's value stands where both set a key. One that sets the headwater to 120 L/s keeps it there even in the drought. The report says so, as in "Release overrides Drought on Headwater: flow_l_s." Check that the project could really deliver on such a day.
+- **A project that overrides a condition gets credit for undoing it.** A plan goes on top of each condition, so a project's value stands where both set a key. One that sets the headwater to 120 L/s keeps it there even in the drought. The report says so, with or without `--under`, as in "Release overrides Drought on Headwater: flow_l_s." Check that the project could really deliver on such a day.
 - **One extreme condition can leave nothing to rescue.** If no plan gets a cell through that day, none gets credit for helping it on the others, and there may be no pick. "Own pick" and `--under` still show what would help on each.
 
 ## Checking a reading
@@ -155,6 +155,7 @@ Each rule here is proved of one part of the program, for every input on which th
 - **Scores.** A plan is compared with today's stream, cell for cell, at your limit and by the daily low, even with `--hours`. It rescues the failing length today less the failing length after it, where a cell fails if it does under any condition. Its cost is that of its projects. Its score under one condition alone follows the same rules.
 - **Harm.** A cell is harmed if, under any one condition, it passed and now fails, or it failed and its daily low falls by 0.5 mg/L or more. Every harmed cell counts against the plan just once: as made worse if it fails today, and otherwise as made to fail.
 - **Pairs.** Every project is scored, and so is every pair within the budget that neither sets a key to two values nor leaves a cell dry under any condition. No other pair is.
+- **Overrides.** Every project that sets a key to a different value than a condition does is found, even with `--under`.
 - **The ranking.** It keeps every project, and never puts one that rescues stream below one that rescues less for the money. Ties in value go to the larger rescue.
 - **The pick.** Of the scored plans within the budget, it has the most metres rescued less metres made worse, and is the cheapest that does. There's a pick exactly when that figure is above zero.
 
@@ -162,7 +163,7 @@ These are only tested:
 - **Reading** the file and the command line, and that a sound file gets a report and not a refusal.
 - **Changes.** That a project's or a condition's changes are applied, and reach the simulation. That they leave every length alone is proved.
 - **The simulation as a whole.** That's the weather and the rates, that each cell takes in the right share of the right water, that its daily cycle is found, and that the lows it's judged by come from its own day.
-- **What goes in the report.** That includes listing each hour's stretches from that hour's lows and at your limit, the rows for reaches and conditions, "Each condition alone", and the lines on overrides and untried pairs.
+- **What goes in the report.** That includes listing each hour's stretches from that hour's lows and at your limit, the rows for reaches and conditions, "Each condition alone", and that the overrides that were found and the untried pairs get their lines.
 - **Ties** that go by the file's order, and which condition and plan a refusal blames.
 - **Printing** the report and the messages, and the exit codes.
 

@@ -178,7 +178,7 @@ fn why_not_both(study: Study, first: Project, second: Project) -> Text? {
   for condition in study.conditions {
     reach = dry_reach(study, condition, pair) else continue
 
-    // A report on one condition alone reads as if the file described no other day.
+    // Under one condition alone, the reason reads as if the file described no other day.
     is_named = study.conditions.size > 1 and not condition.is_base()
     under = if is_named { " under {condition.name}" } else { "" }
     return "together they leave {reach} dry{under}"
@@ -229,9 +229,20 @@ fn affordable_pairs(study: Study) -> (List<List<Project>>, List<Clash>) {
   (pairs, clashes)
 }
 
+pub spec fn names_every_override(overrides: [Override], study: Study) -> Bool {
+  every project in study.projects {
+    every condition in study.conditions {
+      if project.clash_with(condition.changes) is not none {
+        any found in overrides {
+          found.project == project.name and found.condition == condition.name
+        }
+      }
+    }
+  }
+}
+
 fn overrides_in(study: Study) -> List<Override> {
-  // A report on one condition alone reads as if the file described no other day.
-  if study.conditions.size == 1 { return [] }
+  claim names_every_override(result, study)
 
   var overrides = List<Override>()
   for project in study.projects {
@@ -287,17 +298,7 @@ pub fn compare(study: Study, today: [Outcome]) -> Comparison {
   }
 
   // However many conditions there are, each project that overrides one of them is named.
-  claim if succeeds {
-    every project in projects {
-      every condition in study.conditions {
-        if project.clash_with(condition.changes) is not none {
-          any found in result.overrides {
-            found.project == project.name and found.condition == condition.name
-          }
-        }
-      }
-    }
-  }
+  claim if succeeds { names_every_override(result.overrides, study) }
 
   (pairs, clashes) = affordable_pairs(study)
   Comparison {
