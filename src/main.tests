@@ -1683,3 +1683,30 @@ test "each condition's figures for some hours are those that it has alone" (
     expect_condition_row(report, name, report_on(text, [], name, hours))
   }
 }
+
+test "a file that's pasted from a mail is read as it looks" with scenarios {
+  with_tool(() => {
+    stream = "\u{a0}# Pasted from a mail.\n"
+      + day_and_study(none)
+      + inert_reach("Brook", 500).replace("[reach ", "[reach\u{3000}")
+      + clean_inflow("Outfall\u{a0}#2", "Brook", 20, "4").replace("[inflow ", "[inflow\u{202f}")
+    projects = """
+      [project\u{a0}Cut weeds]
+      cost = 6000\u{a0}# a guess
+      Outfall\u{a0}#2: oxygen_mg_l = 6 #\u{a0}measured
+      \u{3000}\u{a0}#not a key
+      [project Aerate]\u{3000}#\u{3000}the dear one
+      cost = 9000\u{a0}#
+      Outfall\u{a0}#2: oxygen_mg_l = 7
+      """
+    ranking = """
+         Project     Cost  Rescued  m per 1,000  Lowest mg/L
+      1  Cut weeds  6,000    500 m         83.3         6.00
+      2  Aerate     9,000    500 m         55.6         7.00
+
+      Cut weeds + Aerate wasn't tried, as both set Outfall\u{a0}#2: oxygen_mg_l.
+      Helps most: Cut weeds, which rescues 500 m for 6,000.
+      """
+    expect_ranking(stream, projects, ranking)
+  })
+}
