@@ -1,3 +1,5 @@
+import random
+
 fn entry(value: Str) -> Entry { Entry { line: 1, key: "k", value } }
 
 test "headings, entries and comments, as Notepad saves them" {
@@ -92,4 +94,68 @@ test "however a line ends, the next one is read or the file is refused" {
   }
 
   expect sections.last()?.find("k")?.value == "v"
+}
+
+// Every character that Unicode counts as a space, apart from those that end a line.
+const spaces = " \t\u{a0}\u{1680}\u{2000}\u{2001}\u{2002}\u{2003}\u{2004}\u{2005}\u{2006}"
+  + "\u{2007}\u{2008}\u{2009}\u{200a}\u{202f}\u{205f}\u{3000}"
+
+// Each ~ is a place where a space may stand outside a name, a key or a value.
+const spaced_file = """
+  ~# About
+  ~#tight
+  ~
+  ~[~day~]~
+  [inflow~Outfall #2]~#~new~#~pipe
+  ~flow~=~3~#~l/s
+  cost = 5~#
+  [project~#1 choice]~#~
+  Outfall #2: flow = 6# and #7~#~[note] = 8
+  """
+
+fn expect_spaced_file(text: Str) {
+  expect read_sections(text) == [
+    Section { line: 4, kind: "day", name: "" },
+    Section {
+      line: 5,
+      kind: "inflow",
+      name: "Outfall #2",
+      entries: [
+        Entry { line: 6, key: "flow", value: "3" },
+        Entry { line: 7, key: "cost", value: "5" },
+      ],
+    },
+    Section {
+      line: 8,
+      kind: "project",
+      name: "#1 choice",
+      entries: [Entry { line: 9, key: "Outfall #2: flow", value: "6# and #7" }],
+    },
+  ]
+}
+
+test "each kind of space serves wherever a plain one does" {
+  expect_spaced_file(spaced_file.replace("~", "{each(spaces.char_list())}"))
+}
+
+test "any mixture of spaces serves wherever a plain one does" (seed: u64) {
+  var rng = random.new(seed), text = ""
+  kinds = spaces.char_list()
+  for c in spaced_file.chars {
+    if c != '~' {
+      text.push_char(c)
+      continue
+    }
+
+    for _ in 0..=rng.below(3) { text.push_char(kinds[rng.below(kinds.size)]) }
+  }
+
+  expect_spaced_file(text)
+}
+
+test "a space inside a name is kept, though a tab is read as a plain one" {
+  space = each(spaces.char_list())
+  kept = if space == '\t' { ' ' } else { space }
+  section = read_sections("[inflow Old{space}pipe{space}#2]\nreach = A#{space}B # note")[0]
+  expect (section.name, section.entries[0].value) == ("Old{kept}pipe{kept}#2", "A#{kept}B")
 }
