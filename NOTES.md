@@ -44,6 +44,7 @@ None.
 - A condition's mistake is given at its own line. If a key that it leaves to `[day]` no longer fits, as when `air_low_c` is raised above the day's `air_high_c`, the line is the condition's heading.
 - A project that overrides a condition gets its line even if it's over budget. The lines go by project and then by condition, in the file's order, and each names the project's first such key. They come before any "wasn't tried" lines. `--under` prints just its own condition's, so none for Base, and `--with` prints none.
 - A cell that's too still to settle into a daily cycle in 100 simulated years is refused.
-- Names are matched exactly, and can't contain `=`. Reaches and inflows share one set of names, which can't begin with `#` or `[`, or end with a lone `#`. Projects have a set of their own, and so do conditions, where only `Base` with that spelling is taken. Spaces of any kind around a name, a key or a value are ignored.
+- Names are matched exactly, and can't contain `=`. Reaches and inflows share one set of names, which can't begin with `#` or `[`, or end with a lone `#`. Projects have a set of their own, and so do conditions, where only `Base` with that spelling is taken. Spaces of any kind around a name, a key or a value are ignored. Inside a name a tab is read as a plain space, and any other is kept, so a no-break space doesn't match a plain one.
+- A space is what Unicode counts as white space. A zero-width one isn't.
 - Lines end with LF or CR LF. Any other line break in the middle of one is refused, even in a comment.
 - An unknown or repeated key is refused. Only the first mistake in a file is reported.

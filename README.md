@@ -30,7 +30,7 @@ The pick is the affordable plan with the most metres rescued less metres made wo
 It exits with 0 after a report, 1 if it refuses what the file describes or what `--with` or `--under` names, 2 for a wrong command line or an unreadable file, and 3 if output was lost.
 
 ## Describing a stream
-Copy [examples/mill-creek.txt](examples/mill-creek.txt), and describe a hot, clear day at low flow. Each `[heading]` is followed by `key = value` lines. A comment starts at a `#` that begins a line or has a space on each side. Sections may come in any order. A key with no default is required.
+Copy [examples/mill-creek.txt](examples/mill-creek.txt), and describe a hot, clear day at low flow. Each `[heading]` is followed by `key = value` lines. A comment starts at a `#` that begins a line or has a space on each side, so `Outfall #2` is a name. A space of any kind will do there and after a heading's first word, such as the no-break space in text from a mail. Sections may come in any order. A key with no default is required.
 
 | Heading | Key | Default | Meaning |
 |-|-|-|-|

@@ -11,11 +11,25 @@ pub data Section { line: Int, kind: Text, name: Text, entries: List<Entry> = [] 
 pub fn Entry.mistake(self, message: Str) -> Mistake { Mistake { line: @line, message } }
 pub fn Section.mistake(self, message: Str) -> Mistake { Mistake { line: @line, message } }
 
+// Splits off the text before the first space of any kind, and drops the spaces that follow it.
+fn cut_word(text: Str) -> (Str, Str) {
+  (word, rest) = unicode.split_prefix_where(text, c => not c.is_space())
+  (word, unicode.split_prefix_where(rest, c => c.is_space()).1)
+}
+
 // A comment begins with a # that starts the line or stands alone, so "Outfall #2" is a name.
 fn without_comment(line: Str) -> Text {
-  if line.trim().starts_with("#") { return "" }
-  spaced = line.replace("\t", " ") + " "
-  unicode.trim(spaced.cut_text(" # ").0)
+  text = unicode.trim(line)
+  if text.starts_with("#") { return "" }
+
+  var rest = text
+  while not rest.is_empty() {
+    (word, after) = cut_word(rest)
+    if word == "#" { break }
+    rest = after
+  }
+
+  unicode.trim(text[..text.size - rest.size]).replace("\t", " ")
 }
 
 // Whether a name is still itself as a value, and at the start of a line, where it could otherwise
@@ -43,8 +57,8 @@ pub fn read_sections(text: Str) -> List<Section> {
 
     if content.strip_prefix("[") is some(rest) {
       heading = rest.strip_suffix("]") else fail Mistake { line, message: "a heading ends with ]" }
-      (kind, name) = unicode.trim(heading).cut(' ')
-      section = Section { line, kind, name: unicode.trim(name else "") }
+      (kind, name) = cut_word(unicode.trim(heading))
+      section = Section { line, kind, name }
       if section.name.has('=') { fail section.mistake("a name can't contain =") }
 
       // No line of a file refers to a project or a condition, so one may be named "#1 choice".
