@@ -1710,3 +1710,26 @@ test "a file that's pasted from a mail is read as it looks" with scenarios {
     expect_ranking(stream, projects, ranking)
   })
 }
+
+const slough: Str = embed "../examples/slough.txt"
+
+test "short cells find the bad dawn in a slow, weedy reach" with scenarios {
+  with_tool(() => {
+    expect run_on(slough.replace("cell_m = 100", "cell_m = 10")) == CommandResult {
+      stdout: """
+        30 m of 1,000 m falls below 5 mg/L at some time of day.
+
+        Reach    Length  Failing  Lowest mg/L   Hour  Warmest °C
+        Slough  1,000 m     30 m         4.93  06:00        28.6
+
+        Low-oxygen stretches by hour
+        Hour         Length  Lowest mg/L  Stretch
+        00:00-05:00                       none
+        05:00-06:00    10 m         4.98  Slough 130-140 m
+        06:00-07:00    30 m         4.93  Slough 120-150 m
+        07:00-24:00                       none
+
+        """,
+    }
+  })
+}
