@@ -1,7 +1,7 @@
 # Notes
 
 ## Open questions about the spec
-None.
+- Is a move of 0.1 mg/L enough to stop halving the cells? It is for the slough in README.md, but at a tenth of that flow the first halving moves the low by 0.06, and 1 m cells then take it down 1.4 more, to below the limit. README.md gives the rule as asked, and adds that a nearly still, weedy reach should be tried with 1 m cells.
 
 ## Rules that must always hold
 1. A step that would carry water past a whole cell is refused, and no step is refused for that unless it would.

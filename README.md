@@ -139,7 +139,31 @@ Each cell is well mixed, and each step replaces part of it with the water from a
 - **Weeds** make oxygen in the light, and respire day and night. Shade doesn't thin them by itself, so a planting project should lower `weeds_percent` too.
 - **Waste** uses oxygen as it decays. Where there's none left, it's carried on.
 
-It's a tool for comparing projects, and hasn't been checked against a real stream. The default rates are typical ones, so adjust them until it matches [a reading of your own](#checking-a-reading), best of all one at dawn. It has no separate ammonia, floating algae or withdrawals, and depth doesn't follow flow. Long cells blur a short dip, and all that enters a cell is mixed through the whole of it, so a spring can hide a discharge just above it. Before you decide, halve `cell_m` and `step_s` and see that the ranking holds.
+It's a tool for comparing projects, and hasn't been checked against a real stream. The default rates are typical ones, so adjust them until it matches [a reading of your own](#checking-a-reading), best of all one at dawn. It has no separate ammonia, floating algae or withdrawals, and depth doesn't follow flow. Long cells blur a short dip, and all that enters a cell is mixed through the whole of it, so a spring can hide a discharge just above it. Before you decide, check the size of the cells, as follows.
+
+## Checking the size of cells
+**In slow, weedy water, long cells can hide a failing dawn, and halving them once may not show it.** So halve `cell_m` and `step_s`, and compare each reach's "Lowest mg/L" as well as the ranking. Keep halving while any reach's low moves by more than 0.1 mg/L, even if nothing fails yet. Round each half up to a whole number.
+
+[examples/slough.txt](examples/slough.txt) is such a reach. This runs it as it stands, and then with both halved:
+
+    tmp/dawn examples/slough.txt
+    sed 's/^cell_m.*/cell_m = 50/; s/^step_s.*/step_s = 30/' examples/slough.txt > tmp/finer.txt
+    tmp/dawn tmp/finer.txt
+
+Nothing fails either time, but the low moves by 0.26, so go on. Each run takes up to four times as long as the one before.
+
+| `cell_m` | `step_s` | Failing | Lowest mg/L |
+|-|-|-|-|
+| 100 | 60 | 0 m | 5.99 |
+| 50 | 30 | 0 m | 5.73 |
+| 25 | 15 | 0 m | 5.36 |
+| 13 | 8 | 0 m | 5.04 |
+| 7 | 4 | 56 m | 4.81 |
+| 4 | 2 | 64 m | 4.66 |
+| 2 | 1 | 70 m | 4.53 |
+| 1 | 1 | 72 m | 4.45 |
+
+In water that's slower still, even a small move can mislead. With a flow of 1 L/s, the slough's first two lows are 6.44 and 6.38, and yet with 1 m cells and the default step it's 4.93. So for a weedy reach that's nearly still, try 1 m cells as well.
 
 ## What's proved, and what's only tested
 Each rule here is proved of one part of the program, for every input on which that part gives an answer. The parts that join them aren't all proved, as the second list says.

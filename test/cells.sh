@@ -26,3 +26,12 @@ while :; do
 done
 
 [ "$failing" -ge 70 ]
+
+# README.md's warning about water that's slower still.
+sed 's/^flow_l_s.*/flow_l_s = 1/' "$top/examples/slough.txt" > slower.txt
+run slower.txt 100 60
+[ "$low" = 6.44 ]
+run slower.txt 50 30
+[ "$low" = 6.38 ]
+run slower.txt 1 60
+[ "$low" = 4.93 ]
