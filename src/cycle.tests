@@ -169,3 +169,90 @@ test "settling cell by cell agrees with stepping them all together" (branches: B
     }
   }
 }
+
+// A pond of one cell, 100 m long and 10 m wide. The choices lie on each side of running out of
+// oxygen, and of having any air, weeds or decay at all.
+type Choice = Int where 0 <= it < 4
+data Pond { depth: Choice, weeds: Choice, bed: Choice, decay: Choice, air: Choice, waste: Choice }
+
+// Its inflow would take about `days` to fill it.
+fn Pond.stream(self, days: Int) -> Stream {
+  airs: List<F64?> = [none, 0.0, 0.01, 3.0]
+  reach = Reach {
+    ..channel("Pond", 100),
+    width: 10_000,
+    depth: [1000, 2000, 3000, 10_000][@depth],
+    weeds: [0.0, 2.0, 30.0, 100.0][@weeds],
+    bed_demand: [0.5, 0.01, 3.0, 20.0][@bed],
+    decay: [0.3, 0.0, 0.002, 5.0][@decay],
+    reaeration: airs[@air],
+  }
+
+  var source = inflow(0, 0, water: Water { ..clean, waste: [10_000.0, 1.0, 30.0, 400.0][@waste] })
+  source.flow = reach.volume(100) / (days * 86_400)
+  Stream { reaches: [reach], inflows: [source] }
+}
+
+// However still the pond is, finding its cycle mustn't take more than a year of simulated days.
+fn day_found_quickly(stream: Stream, weather: Weather) -> List<Water> {
+  simulate_day(stream, Grid(cut(stream, 100), 3600), weather, day => copy day, max_days: 365)[0]
+}
+
+// The plain way: fill the pond with clean water, and repeat the day until it no longer changes.
+fn day_after_waiting(stream: Stream) -> List<Water> {
+  (reach, source) = (stream.reaches[0], stream.inflows[0])
+  rates = Rates(reach, source.flow, 3600)
+  skies = List.filled_by(24, hour => august.sky_at(hour * 3600 + 1800))
+  flushed: Share = F64(source.flow * 3600) / F64(reach.volume(100))
+  var day = List.filled(24, clean), now = clean
+  loop {
+    for hour, sky in skies {
+      day[hour] = now
+      now = now.mixed_with(source.water, flushed).after(rates.exchange(sky, now.temperature))
+    }
+
+    if is_close(day[0], now, 1e-8) { return day }
+  }
+}
+
+fn is_close(a: Water, b: Water, gap: F64) -> Bool {
+  a.temperature.is_near(b.temperature, gap)
+    and a.oxygen.is_near(b.oxygen, gap)
+    and a.waste.is_near(b.waste, gap)
+}
+
+test "a pond's cycle is found quickly, and is the one that waiting leads to" (pond: Pond) {
+  stream = pond.stream(60)
+  expected = day_after_waiting(stream)
+  for hour, water in day_found_quickly(stream, august) {
+    expect is_close(water, expected[hour], 1e-5)
+  }
+}
+
+// In the dark at 20 °C a pond's cycle is flat, so what comes in at each step has to equal what goes
+// out or is used. That gives its water with no waiting.
+fn balanced_water(stream: Stream) -> Water {
+  (reach, source) = (stream.reaches[0], stream.inflows[0])
+  step = Rates(reach, source.flow, 3600).exchange(dark.sky_at(0), 20.0)
+  flushed = F64(source.flow * 3600) / F64(reach.volume(100))
+  spare = flushed * source.water.oxygen + step.aeration * step.saturation - step.respiration
+  load = flushed * source.water.waste
+  wanted = load * step.decay / (flushed + step.decay - flushed * step.decay)
+  used = min(wanted, max(spare, 0.0))
+  Water {
+    temperature: 20.0,
+    oxygen: max(spare - used, 0.0) / (flushed + step.aeration),
+    waste: (load - used) / flushed,
+  }
+}
+
+test "a pond that would take lifetimes to settle is found quickly, and in balance" (pond: Pond) {
+  var stream = pond.stream(each(500, 2000, 10_000))
+  stream.inflows[0].water.temperature = 20.0
+  expected = balanced_water(stream)
+  expect day_found_quickly(stream, dark).all(water => is_close(water, expected, 1e-5))
+}
+
+test "a very still pond's cycle is found quickly in sunlight too" (pond: Pond) {
+  expect day_found_quickly(pond.stream(each(500, 2000, 10_000)), august).size == 24
+}
