@@ -19,6 +19,7 @@
 13. An hour's stretches are the same with `--hours` as without it.
 14. With `--hours`, the opening sentence counts all the stream that fails in any of those hours, and no other.
 15. Whenever projects are ranked under a condition, each one that overrides it is named.
+16. Each cell is reported at its settled daily cycle. No shortcut to that cycle may change a figure.
 
 ## Other rules that a user would notice
 - Oxygen is compared with the limit to the nearest 0.001 mg/L, and a cell that's exactly at the limit passes. It's printed rounded down.
@@ -43,7 +44,7 @@
 - A refusal for a dry or unsettled cell, or for the step, begins with its condition and then its plan, as in "under Drought, with Cap, ". Base isn't named. Any other condition is, even with `--under`.
 - A condition's mistake is given at its own line. If a key that it leaves to `[day]` no longer fits, as when `air_low_c` is raised above the day's `air_high_c`, the line is the condition's heading.
 - A project that overrides a condition gets its line even if it's over budget. The lines go by project and then by condition, in the file's order, and each names the project's first such key. They come before any "wasn't tried" lines. `--under` prints just its own condition's, so none for Base, and `--with` prints none.
-- A cell that's too still to settle into a daily cycle in 100 simulated years is refused.
+- A still cell is reported at its daily cycle, even if it would take centuries to get there. It's refused only if a step replaces less than one part in 100 billion of it, where rounding would spoil the search for that cycle, and it doesn't settle in 100 simulated years.
 - Names are matched exactly, and can't contain `=`. Reaches and inflows share one set of names, which can't begin with `#` or `[`, or end with a lone `#`. Projects have a set of their own, and so do conditions, where only `Base` with that spelling is taken. Spaces of any kind around a name, a key or a value are ignored. Inside a name a tab is read as a plain space, and any other is kept, so a no-break space doesn't match a plain one.
 - A space is what Unicode counts as white space. A zero-width one isn't.
 - Lines end with LF or CR LF. Any other line break in the middle of one is refused, even in a comment.

@@ -132,7 +132,7 @@ Both times are whole hours from 00:00 to 24:00, written as in the table of hours
 The whole day is still simulated, and "Warmest °C" is still the whole day's. **So is all that's said about projects,** including their "Lowest mg/L", since a good afternoon mustn't hide a bad dawn. A report may therefore find nothing failing in your hours, and still pick a plan that rescues 2,800 m.
 
 ## The model
-Each cell is well mixed, and each step replaces part of it with the water from above. A step that would carry water past a whole cell is refused, with the longest one that would fit. The same day repeats until the stream does too, so there are no starting values to guess.
+Each cell is well mixed, and each step replaces part of it with the water from above. A step that would carry water past a whole cell is refused, with the longest one that would fit. The same day repeats until the stream does too, so there are no starting values to guess. A lagoon could take decades of days to get there, so for such still water the program works out where it would end up.
 
 - **Warmth** moves toward a balance of the air, evaporation and the unshaded sun. Warm water holds less oxygen (Benson and Krause), and speeds up every rate.
 - **Air** moves oxygen toward saturation, at O'Connor and Dobbins's rate for the depth and speed unless you give one.
@@ -186,7 +186,7 @@ Each rule here is proved of one part of the program, for every input on which th
 These are only tested:
 - **Reading** the file and the command line, and that a sound file gets a report and not a refusal.
 - **Changes.** That a project's or a condition's changes are applied, and reach the simulation. That they leave every length alone is proved.
-- **The simulation as a whole.** That's the weather and the rates, that each cell takes in the right share of the right water, that its daily cycle is found, and that the lows it's judged by come from its own day.
+- **The simulation as a whole.** That's the weather and the rates, that each cell takes in the right share of the right water, that its daily cycle is found, and soon even in still water, and that the lows it's judged by come from its own day.
 - **What goes in the report.** That includes listing each hour's stretches from that hour's lows and at your limit, the rows for reaches and conditions, "Each condition alone", and that the overrides that were found and the untried pairs get their lines.
 - **Ties** that go by the file's order, and which condition and plan a refusal blames.
 - **Printing** the report and the messages, and the exit codes.

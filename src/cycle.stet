@@ -2,19 +2,28 @@
 //
 // Nothing moves upstream, so each cell is settled in turn from the top, given the whole day of
 // water that reaches it. That's the cycle that stepping all the cells together would end up in, but
-// it takes about two days for each cell, however long water takes to travel the stream.
+// it takes about two days for each cell, however long water takes to travel the stream. A pond or a
+// lagoon could take decades, so the start of its cycle is searched for.
+import ./balance { balance_point }
 import ./grid { Cell, Grid, flow_into, flows_add_up }
 import ./rates { Rates }
 import ./stream { Flow, Stream }
-import ./water { Share, Water, is_weighted_mean }
+import ./water { Share, Water, is_weighted_mean, max_celsius, max_oxygen, max_waste }
 import ./weather { Sky, Weather, seconds_per_day }
 
 // A cell has settled when a whole day changes it by no more than this, in °C and mg/L.
 const tolerance = 1e-7
 
+// A search for a cell's cycle costs about this many days, so it isn't begun any sooner.
+const days_before_search = 50
+
+// If a step replaces less of a cell than this, rounding hides so much of what flows in that a
+// search could end far from the cycle. Such a cell can only be waited for.
+const least_searched_share = 1e-11
+
 pub const max_years = 100
 
-// A cell whose water is so nearly still that it's changing after `max_years`.
+// A cell whose water is too nearly still to search, and is changing after `max_years`.
 pub data Unsettled { cell: Cell }
 
 // A steady flow, and its water at the start of each step of the day.
@@ -63,8 +72,38 @@ spec fn is_within(a: Water, b: Water, gap: F64) -> Bool {
     and (a.waste - b.waste).abs() <= gap
 }
 
-// Returns a cell's water at the start of each step, or none if it doesn't settle in `max_days`.
-// Each step replaces the share `flushed` of the cell with incoming water.
+fn stepped(water: Water, incoming: Water, flushed: Share, rates: Rates, sky: Sky) -> Water {
+  water.mixed_with(incoming, flushed).after(rates.exchange(sky, water.temperature))
+}
+
+// Returns the water at midnight that a day leaves as it was, beginning the search at `start`.
+//
+// A day draws any two waters closer, so there's just one. Warmth depends on nothing else, and is
+// found first. Oxygen and waste depend on each other, so each waste that's tried gets the oxygen
+// that's in balance with it.
+fn cycle_start(start: Water, day_after: fn(Water) -> Water) -> Water {
+  temperature = balance_point(start.temperature, max_celsius, tried => {
+    day_after(Water { ..start, temperature: tried }).temperature - tried
+  })
+
+  warmed = Water { ..start, temperature }
+  waste = balance_point(start.waste, max_waste, tried => {
+    day_after(with_balanced_oxygen(Water { ..warmed, waste: tried }, day_after)).waste - tried
+  })
+
+  with_balanced_oxygen(Water { ..warmed, waste }, day_after)
+}
+
+fn with_balanced_oxygen(water: Water, day_after: fn(Water) -> Water) -> Water {
+  oxygen = balance_point(water.oxygen, max_oxygen, tried => {
+    day_after(Water { ..water, oxygen: tried }).oxygen - tried
+  })
+
+  Water { ..water, oxygen }
+}
+
+// Returns a cell's water at the start of each step, or none if it hasn't settled once `max_days`
+// have been simulated. Each step replaces the share `flushed` of the cell with incoming water.
 fn settle(
   incoming: [Water],
   flushed: Share,
@@ -83,8 +122,8 @@ fn settle(
     }
   }
 
-  var day = copy incoming, now = incoming[0]
-  for _ in 0..max_days {
+  var day = copy incoming, now = incoming[0], days = 0
+  while days < max_days {
     for i, sky in skies {
       invariant every k in 0..i {
         identical(
@@ -95,10 +134,21 @@ fn settle(
       }
 
       day[i] = now
-      now = now.mixed_with(incoming[i], flushed).after(rates.exchange(sky, now.temperature))
+      now = stepped(now, incoming[i], flushed, rates, sky)
     }
 
     if is_settled(day[0], now) { return day }
+    days += 1
+
+    // The search only proposes a start. The next day has to settle like any other.
+    if days == days_before_search and flushed >= least_searched_share {
+      now = cycle_start(now, start => {
+        days += 1
+        var water = start
+        for i, sky in skies { water = stepped(water, incoming[i], flushed, rates, sky) }
+        water
+      })
+    }
   }
 
   none

@@ -1,7 +1,7 @@
 import ./conditions { base_condition }
 import ./projects { Changes }
 import ./samples { august, channel, ditch_file, inflow }
-import ./stream { Reach }
+import ./stream { Millimetres, Reach }
 import ./study_file { read_study }
 
 test "a plan of three is done in full, and any two of its projects may clash" {
@@ -34,38 +34,50 @@ test "a plan of three is done in full, and any two of its projects may clash" {
 }
 
 // Without air, the pond's oxygen only changes as it's flushed, and its bed slowly uses it up.
-fn pond(millilitres_per_second: Int) -> Study {
-  reach = Reach {
-    ..channel("Pond", 100),
-    width: 100_000,
-    depth: 10_000,
-    bed_demand: 0.001,
-    reaeration: 0.0,
-  }
-
+fn pond(millilitres_per_second: Int, width: Millimetres, depth: Millimetres) -> Study {
+  reach = Reach { ..channel("Pond", 100), width, depth, bed_demand: 0.001, reaeration: 0.0 }
   var spring = inflow(0, 0)
   spring.flow = millilitres_per_second
   stream = Stream { reaches: [reach], inflows: [spring] }
   Study { stream, conditions: [base_condition(august)], step: 3600 }
 }
 
-test "a pond gets a century to settle, and then is refused by name" {
-  // This flow replaces its water in about six years, so it takes decades to settle.
-  expect pond(500).run([])[0].lows.size == 1
+test "a pond that would take more than a century to settle is reported as it would end up" {
+  // Its waste takes 1 mg/L of the 9 that come in. Its bed takes 0.0001 mg/L a day at 20 °C, for as
+  // long as the water stays, which is about six years or 32.
+  (flow, stay_days) = each((500, 2315.0), (100, 11_574.0))
+  lows = pond(flow, 100_000, 10_000).run([])[0].lows[0]
+  bed_took = 0.0001 * stay_days * 1.065.pow(lows.warmest - 20.0)
+  expect (F64(lows.daily) / 1000.0).is_near(8.0 - bed_took, 0.02 * bed_took)
+}
 
-  dam = Project { name: "Dam", cost: 1, changes: Map.of_pairs([("flow", :inflow(0, :flow(100)))]) }
-  expect pond(500).run([dam]) fails Mistake {
-    message: "with Dam, Pond 0-100 m is too still to settle into a daily cycle in 100 years",
+// This is 1 km long, wide and deep. With a flow of 1 mL/s, it's too nearly still to be searched.
+fn abyss(millilitres_per_second: Int) -> Study {
+  var study = pond(millilitres_per_second, 1_000_000, 1_000_000)
+  study.stream.reaches[0].length = 1000
+  Study { ..study, longest_cell: 1000 }
+}
+
+test "water that can't be searched gets a century to settle, and then is refused by name" {
+  // With nothing to use its oxygen slowly, only its warmth has to settle, which takes decades.
+  var bare = abyss(1)
+  bare.stream.reaches[0].bed_demand = 0.0
+  expect bare.run([])[0].lows[0].daily == 8000
+
+  dam = Project { name: "Dam", cost: 1, changes: Map.of_pairs([("flow", :inflow(0, :flow(1)))]) }
+  expect abyss(500).run([])[0].lows.size == 1
+  expect abyss(500).run([dam]) fails Mistake {
+    message: "with Dam, Pond 0-1,000 m is too still to settle into a daily cycle in 100 years",
     ..,
   }
 }
 
 test "a pond that's too still under one condition is refused by that condition's name" {
-  var study = pond(500)
-  changes: Changes = Map.of_pairs([("flow", :inflow(0, :flow(100)))])
+  var study = abyss(500)
+  changes: Changes = Map.of_pairs([("flow", :inflow(0, :flow(1)))])
   study.conditions.push(Condition { name: "Drought", weather: august, changes })
   expect study.run([]) fails Mistake {
-    message: "under Drought, Pond 0-100 m is too still to settle into a daily cycle in 100 years",
+    message: "under Drought, Pond 0-1,000 m is too still to settle into a daily cycle in 100 years",
     ..,
   }
 }

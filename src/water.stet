@@ -4,9 +4,12 @@
 // Even ice-cold water under pure oxygen sheds any more than this as bubbles.
 pub const max_oxygen = 70.0
 
-pub type Celsius = F64 where 0.0 <= it <= 100.0
+pub const max_celsius = 100.0
+pub const max_waste = 100_000.0
+
+pub type Celsius = F64 where 0.0 <= it <= max_celsius
 pub type Oxygen = F64 where 0.0 <= it <= max_oxygen  // mg/L
-pub type Waste = F64 where 0.0 <= it <= 100_000.0    // mg/L of oxygen that it takes to decay fully
+pub type Waste = F64 where 0.0 <= it <= max_waste    // mg/L of oxygen that it takes to decay fully
 pub type Share = F64 where 0.0 <= it <= 1.0
 pub type Amount = F64 where 0.0 <= it <= 1e9
 
