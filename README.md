@@ -191,6 +191,6 @@ These are only tested:
 - **Ties** that go by the file's order, and which condition and plan a refusal blames.
 - **Printing** the report and the messages, and the exit codes.
 
-Tests compare the simulation with published saturation values, the Streeter-Phelps sag curve, a whole stream's oxygen budget, and a plain model that steps all the cells together. They compare the printed pick, and the harm that it and each row own up to, with every plan worked out by hand, at several limits and under several conditions. They also compare each condition's figures and `--under` with files of one day each, and the stretches for `--hours` with the whole day's.
+Tests compare the simulation with published saturation values, the Streeter-Phelps sag curve, a whole stream's oxygen budget, a plain model that steps all the cells together, and for still water, one that repeats the day until it settles. They compare the printed pick, and the harm that it and each row own up to, with every plan worked out by hand, at several limits and under several conditions. They also compare each condition's figures and `--under` with files of one day each, and the stretches for `--hours` with the whole day's.
 
 That each rate is in range, that reaches and cells come in downstream order, and that each inflow is on its reach, is checked at run time.

@@ -4,6 +4,7 @@
 // water that reaches it. That's the cycle that stepping all the cells together would end up in, but
 // it takes about two days for each cell, however long water takes to travel the stream. A pond or a
 // lagoon could take decades, so the start of its cycle is searched for.
+import arrays
 import ./balance { balance_point }
 import ./grid { Cell, Grid, flow_into, flows_add_up }
 import ./rates { Rates }
@@ -102,6 +103,70 @@ fn with_balanced_oxygen(water: Water, day_after: fn(Water) -> Water) -> Water {
   Water { ..water, oxygen }
 }
 
+// How far some water's warmth, oxygen and waste are from another's.
+type Gap = [F64; 3]
+
+fn gap_between(a: Water, b: Water) -> Gap {
+  [a.temperature - b.temperature, a.oxygen - b.oxygen, a.waste - b.waste]
+}
+
+// No water lies beyond these ranges, though a gap that's only estimated may.
+fn moved(water: Water, gap: Gap) -> Water {
+  Water {
+    temperature: (water.temperature + gap[0]).clamp(0.0, max_celsius),
+    oxygen: (water.oxygen + gap[1]).clamp(0.0, max_oxygen),
+    waste: (water.waste + gap[2]).clamp(0.0, max_waste),
+  }
+}
+
+// Estimates where repeating the day from `start` would settle, or returns none if that would take
+// more than `max_days`. Each day is taken to act in proportion to the gap from the exact `cycle`.
+fn end_of_waiting(
+  start: Water,
+  cycle: Water,
+  max_days: Int,
+  day_after: fn(Water) -> Water,
+) -> Water? {
+  // What a day makes of a gap of 1 in each part. A nudge is large enough to outweigh rounding, and
+  // stays in range.
+  unmoved = day_after(cycle)
+  var effects = List<Gap>()
+  for part, value in [cycle.temperature, cycle.oxygen, cycle.waste] {
+    var nudge = [0.0; 3]
+    nudge[part] = if value > 1.0 { -1e-4 * value } else { 1e-4 }
+    left = gap_between(day_after(moved(cycle, nudge)), unmoved)
+    effects.push(arrays.map(left, amount => amount / nudge[part]))
+  }
+
+  var gap = gap_between(start, cycle)
+  for _ in 0..max_days {
+    var next = [0.0; 3]
+    for part, effect in effects {
+      for i in 0..3 { next[i] += gap[part] * effect[i] }
+    }
+
+    if [0, 1, 2].all(i => (next[i] - gap[i]).abs() <= tolerance) { return moved(cycle, gap) }
+    gap = next
+  }
+
+  none
+}
+
+// Returns the settled water at midnight that waiting from `start` leads to. Waiting stops a hair
+// short of the exact cycle, which is enough to tip a rounded figure, so this stops there too. It
+// returns the exact cycle if the wait would be over `max_years`, or if its end can't be estimated.
+fn skip_waiting(start: Water, day_after: fn(Water) -> Water) -> Water {
+  cycle = cycle_start(start, day_after)
+  var water = end_of_waiting(start, cycle, max_years * 365, day_after) else return cycle
+  for _ in 0..days_before_search {
+    next = day_after(water)
+    if is_settled(water, next) { return water }
+    water = next
+  }
+
+  cycle
+}
+
 // Returns a cell's water at the start of each step, or none if it hasn't settled once `max_days`
 // have been simulated. Each step replaces the share `flushed` of the cell with incoming water.
 fn settle(
@@ -142,7 +207,7 @@ fn settle(
 
     // The search only proposes a start. The next day has to settle like any other.
     if days == days_before_search and flushed >= least_searched_share {
-      now = cycle_start(now, start => {
+      now = skip_waiting(now, start => {
         days += 1
         var water = start
         for i, sky in skies { water = stepped(water, incoming[i], flushed, rates, sky) }

@@ -1,4 +1,5 @@
 import ./grid { cut }
+import ./lows { Lows }
 import ./rates { Step }
 import ./samples { august, channel, clean, fork, inflow }
 import ./stream { Metres, Reach }
@@ -198,20 +199,21 @@ fn day_found_quickly(stream: Stream, weather: Weather) -> List<Water> {
   simulate_day(stream, Grid(cut(stream, 100), 3600), weather, day => copy day, max_days: 365)[0]
 }
 
-// The plain way: fill the pond with clean water, and repeat the day until it no longer changes.
-fn day_after_waiting(stream: Stream) -> List<Water> {
+// The plain way: fill the pond from its inflow, and repeat the day until it changes by `drift` or
+// less.
+fn day_after_waiting(stream: Stream, drift: F64) -> List<Water> {
   (reach, source) = (stream.reaches[0], stream.inflows[0])
   rates = Rates(reach, source.flow, 3600)
   skies = List.filled_by(24, hour => august.sky_at(hour * 3600 + 1800))
   flushed: Share = F64(source.flow * 3600) / F64(reach.volume(100))
-  var day = List.filled(24, clean), now = clean
+  var day = List.filled(24, source.water), now = source.water
   loop {
     for hour, sky in skies {
       day[hour] = now
       now = now.mixed_with(source.water, flushed).after(rates.exchange(sky, now.temperature))
     }
 
-    if is_close(day[0], now, 1e-8) { return day }
+    if is_close(day[0], now, drift) { return day }
   }
 }
 
@@ -223,10 +225,16 @@ fn is_close(a: Water, b: Water, gap: F64) -> Bool {
 
 test "a pond's cycle is found quickly, and is the one that waiting leads to" (pond: Pond) {
   stream = pond.stream(60)
-  expected = day_after_waiting(stream)
+  expected = day_after_waiting(stream, 1e-8)
   for hour, water in day_found_quickly(stream, august) {
     expect is_close(water, expected[hour], 1e-5)
   }
+}
+
+test "a pond's hourly lows round just as they do after waiting" (pond: Pond) {
+  stream = pond.stream(400)
+  expect Lows.of(day_found_quickly(stream, august)).hourly
+    == Lows.of(day_after_waiting(stream, 1e-7)).hourly
 }
 
 // In the dark at 20 °C a pond's cycle is flat, so what comes in at each step has to equal what goes
@@ -251,13 +259,40 @@ test "a pond that would take lifetimes to settle is found quickly, and in balanc
   stream.inflows[0].water.temperature = 20.0
   expected = balanced_water(stream)
 
-  // A pond that drifts by under 0.0000001 a day from the first is taken as settled. It's no further
-  // from its balance than its oxygen and waste would drift in the time that it takes to fill.
-  grid = Grid(cut(stream, 100), 3600)
-  is_taken_as_settled = simulate_day(stream, grid, dark, _ => true, 50)[0] catch _ { false }
-  days_to_fill = F64(grid.cells[0].longest_step()) / 86_400.0
-  gap = if is_taken_as_settled { max(2e-7 * days_to_fill, 1e-5) } else { 1e-5 }
+  source = stream.inflows[0]
+  flushed: Share = F64(source.flow * 3600) / F64(stream.reaches[0].volume(100))
+  rates = Rates(stream.reaches[0], source.flow, 3600)
+  exact = cycle_start(source.water, start => {
+    var water = start
+    for _ in 0..24 {
+      water = stepped(water, source.water, flushed, rates, dark.sky_at(0))
+    }
+
+    water
+  })
+
+  expect is_close(exact, expected, 1e-5)
+
+  // A pond that drifts by 0.0000001 a day is taken as settled. It's no further from its balance
+  // than its oxygen and waste would drift in the time that it takes to fill.
+  gap = 2e-7 / (24.0 * flushed)
   expect day_found_quickly(stream, dark).all(water => is_close(water, expected, gap))
+}
+
+const manure = Pond { depth: 2, weeds: 0, bed: 0, decay: 0, air: 0, waste: 0 }
+
+test "a lagoon that waiting would never settle gets its exact cycle" {
+  var stream = manure.stream(each(10_000, 30_000))
+  stream.inflows[0].water.temperature = 20.0
+  expect day_found_quickly(stream, dark).all(water => is_close(water, balanced_water(stream), 1e-5))
+}
+
+// Here a step's inflow changes the waste by hardly more than rounding does.
+test "the strongest waste settles quickly with a short step" {
+  var stream = Pond { ..manure, bed: 3 }.stream(each(2000, 30_000))
+  stream.inflows[0].water.waste = 100_000.0
+  grid = Grid(cut(stream, 100), 12)
+  expect simulate_day(stream, grid, august, day => day[0].waste, 365)[0].is_near(100_000.0, 0.1)
 }
 
 test "a very still pond's cycle is found quickly in sunlight too" (pond: Pond) {
