@@ -2,7 +2,7 @@
 
 ## Open questions about the spec
 - Is a move of 0.1 mg/L enough to stop halving the cells? It is for the slough in README.md, but at a tenth of that flow the first halving moves the low by 0.06, and 1 m cells then take it down 1.4 more, to below the limit. README.md gives the rule as asked, and adds that a nearly still, weedy reach should be tried with 1 m cells.
-- Does rule 16 have to hold to the last rounding? The shortcut for still water ends within a tiny fraction of 0.001 mg/L of where waiting would, but not on the very same number. So a low that's on the edge of rounding can tip, as the "Hour" of 1 pond in 18,743 drawn did. Only waiting out the decades would rule that out.
+- Does rule 16 have to hold to the last rounding? The shortcut for still water ends very near where waiting would, but not on the very same number. So a low that's on the edge of rounding can tip, as the "Hour" did for about 1 in 15,000 drawn ponds. Only waiting out the decades would rule that out.
 
 ## Rules that must always hold
 1. A step that would carry water past a whole cell is refused, and no step is refused for that unless it would.
