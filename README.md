@@ -150,7 +150,7 @@ It's a tool for comparing projects, and hasn't been checked against a real strea
     sed 's/^cell_m.*/cell_m = 50/; s/^step_s.*/step_s = 30/' examples/slough.txt > tmp/finer.txt
     tmp/dawn tmp/finer.txt
 
-Nothing fails either time, but the low moves by 0.26, so go on. Each run takes up to four times as long as the one before.
+Nothing fails either time, but the low moves by 0.26, so go on. Each run takes about four times as long as the one before.
 
 | `cell_m` | `step_s` | Failing | Lowest mg/L |
 |-|-|-|-|

@@ -4,7 +4,6 @@
 // water that reaches it. That's the cycle that stepping all the cells together would end up in, but
 // it takes about two days for each cell, however long water takes to travel the stream. A pond or a
 // lagoon could take decades, so the start of its cycle is searched for.
-import arrays
 import ./balance { balance_point }
 import ./grid { Cell, Grid, flow_into, flows_add_up }
 import ./rates { Rates }
@@ -130,12 +129,12 @@ fn end_of_waiting(
   // What a day makes of a gap of 1 in each part. A nudge is large enough to outweigh rounding, and
   // stays in range.
   unmoved = day_after(cycle)
-  var effects = List<Gap>()
+  var effects = List<List<F64>>()
   for part, value in [cycle.temperature, cycle.oxygen, cycle.waste] {
     var nudge = [0.0; 3]
     nudge[part] = if value > 1.0 { -1e-4 * value } else { 1e-4 }
     left = gap_between(day_after(moved(cycle, nudge)), unmoved)
-    effects.push(arrays.map(left, amount => amount / nudge[part]))
+    effects.push(left.map(amount => amount / nudge[part]))
   }
 
   var gap = gap_between(start, cycle)
