@@ -72,7 +72,8 @@ spec fn is_within(a: Water, b: Water, gap: F64) -> Bool {
     and (a.waste - b.waste).abs() <= gap
 }
 
-fn stepped(water: Water, incoming: Water, flushed: Share, rates: Rates, sky: Sky) -> Water {
+// Nearly all of a run is spent here, so this and `Rates.exchange` are inlined.
+inline fn stepped(water: Water, incoming: Water, flushed: Share, rates: Rates, sky: Sky) -> Water {
   water.mixed_with(incoming, flushed).after(rates.exchange(sky, water.temperature))
 }
 

@@ -59,7 +59,7 @@ pub fn Rates.new(reach: Reach, flow: Flow, step: Step) -> Rates {
 // this form, where a steady stream ends up doesn't depend on the step.
 fn implicit_share(rate: F64) -> F64 { rate / (1.0 + rate) }
 
-pub fn Rates.exchange(self, sky: Sky, temperature: Celsius) -> Exchange {
+pub inline fn Rates.exchange(self, sky: Sky, temperature: Celsius) -> Exchange {
   light = sky.sunlight * @unshaded
   degrees = temperature - 20.0
   life = (life_per_degree * degrees).exp()
