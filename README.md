@@ -125,19 +125,19 @@ The model's 5.72 is too high, so raise a rate that uses oxygen there, and try ag
     sed 's/decay_per_day = 0.5/decay_per_day = 0.56/' examples/mill-creek.txt > tmp/adjusted.txt
     tmp/dawn tmp/adjusted.txt --hours 09:00-10:00
 
-"Lowest mg/L" is for the reach's lowest cell at its lowest moment in those hours, so a reading from elsewhere in the reach may rightly be higher. The file should describe the day of the reading. If it has conditions, name that day with `--under`, or you'll get the worst of them all. `--hours` works with `--with` too.
+A cell fails in an hour if it's below the limit at any step of that hour. "Lowest mg/L" is for the reach's lowest cell at its lowest moment in those hours, so a reading from elsewhere in the reach may rightly be higher. The file should describe the day of the reading. If it has conditions, name that day with `--under`, or you'll get the worst of them all. `--hours` works with `--with` too.
 
 Both times are whole hours from 00:00 to 24:00, written as in the table of hours, and the first is the earlier. `08:00-10:00` covers two hours, and not the one that begins at 10:00. The opening sentence and the tables of reaches, conditions and hours are for just those hours. "Hour" is the first of them in which the reach's lowest cell, the topmost in a tie, has its low.
 
 The whole day is still simulated, and "Warmest °C" is still the whole day's. **So is all that's said about projects,** including their "Lowest mg/L", since a good afternoon mustn't hide a bad dawn. A report may therefore find nothing failing in your hours, and still pick a plan that rescues 2,800 m.
 
 ## The model
-Each cell is well mixed, and each step replaces part of it with the water from above. A step that would carry water past a whole cell is refused, with the longest one that would fit. The same day repeats until the stream does too, so there are no starting values to guess. A lagoon could take decades of days to get there, so for such still water the program works out where it would end up.
+Branches only join, so a stream can't split as it goes down. Each cell is well mixed, and each step replaces part of it with the water from above. A step that would carry water past a whole cell is refused, with the longest one that would fit. The same day repeats until the stream does too, so there are no starting values to guess. A lagoon could take decades of days to get there, so for such still water the program works out where it would end up. That shortcut may tip a figure that's on the edge of rounding, such as the hour of a low.
 
 - **Warmth** moves toward a balance of the air, evaporation and the unshaded sun. Warm water holds less oxygen (Benson and Krause), and speeds up every rate.
-- **Air** moves oxygen toward saturation, at O'Connor and Dobbins's rate for the depth and speed unless you give one.
+- **Air** moves oxygen toward saturation, at O'Connor and Dobbins's rate for the depth and speed unless you give one. Oxygen above 70 mg/L bubbles off.
 - **Weeds** make oxygen in the light, and respire day and night. Shade doesn't thin them by itself, so a planting project should lower `weeds_percent` too.
-- **Waste** uses oxygen as it decays. Where there's none left, it's carried on.
+- **Waste** uses oxygen as it decays. Where oxygen runs out, respiration is served first, and the waste that goes without is carried on.
 
 It's a tool for comparing projects, and hasn't been checked against a real stream. The default rates are typical ones, so adjust them until it matches [a reading of your own](#checking-a-reading), best of all one at dawn. It has no separate ammonia, floating algae or withdrawals, and depth doesn't follow flow. Long cells blur a short dip, and all that enters a cell is mixed through the whole of it, so a spring can hide a discharge just above it. Before you decide, check the size of the cells, as follows.
 
