@@ -32,6 +32,8 @@ It exits with 0 after a report, 1 if it refuses what the file describes or what 
 ## Describing a stream
 Copy [examples/mill-creek.txt](examples/mill-creek.txt), and describe a hot, clear day at low flow. Each `[heading]` is followed by `key = value` lines. A comment starts at a `#` that begins a line or has a space on each side, so `Outfall #2` is a name. A space of any kind will do there and after a heading's first word, such as the no-break space in text from a mail. Sections may come in any order. A key with no default is required.
 
+**To leave a section out, comment out all of its lines.** A heading that's commented out gives its lines to the section above, with no warning. If you put a `#` before just `[condition Heat wave]`, the drought above it gets the heat as well.
+
 | Heading | Key | Default | Meaning |
 |-|-|-|-|
 | `[day]` | `sunrise`, `sunset` | | times such as 06:00 and 20:15 |
@@ -126,6 +128,8 @@ The model's 5.72 is too high, so raise a rate that uses oxygen there, and try ag
     tmp/dawn tmp/adjusted.txt --hours 09:00-10:00
 
 A cell fails in an hour if it's below the limit at any step of that hour. "Lowest mg/L" is for the reach's lowest cell at its lowest moment in those hours, so a reading from elsewhere in the reach may rightly be higher. The file should describe the day of the reading. If it has conditions, name that day with `--under`, or you'll get the worst of them all. `--hours` works with `--with` too.
+
+**With a long step, `--hours` misses the end of its last hour,** since the water is looked at only at the start of each step. With `step_s = 3600`, `19:00-21:00` sees nothing after 20:00. A weedy reach whose low in those hours was 7.77 at the default step then gave 10.86. So use a short step when you adjust the rates to fit a reading.
 
 Both times are whole hours from 00:00 to 24:00, written as in the table of hours, and the first is the earlier. `08:00-10:00` covers two hours, and not the one that begins at 10:00. The opening sentence and the tables of reaches, conditions and hours are for just those hours. "Hour" is the first of them in which the reach's lowest cell, the topmost in a tie, has its low.
 
