@@ -47,16 +47,11 @@ test "a healthy stream has no list of hours" with scenarios {
 
 test "a refusal prints no report, and has its own exit code" with scenarios {
   with_tool(() => {
-    expect run_on(ditch_file + "shade_percent = 101") == CommandResult {
-      exit_code: 1,
-      stderr: "dawn: line 16: shade_percent must be a number from 0 to 100\n",
-    }
+    expect run_on(ditch_file + "shade_percent = 101")
+      == refused("line 16: shade_percent must be a number from 0 to 100")
 
-    expect run_on(ditch_file + "[study]\nstep_s = 1200") == CommandResult {
-      exit_code: 1,
-      stderr: "dawn: a step of 1200 s would carry water past the whole cell at Ditch 0-100 m. "
-        + "Set step_s to 900 or less in [study]\n",
-    }
+    expect run_on(ditch_file + "[study]\nstep_s = 1200")
+      == refused(too_long(1200, "Ditch 0-100 m", 900))
 
     expect run_command("none")
       == CommandResult { exit_code: 2, stderr: "dawn: \"none\": no such file or folder\n" }
@@ -67,11 +62,8 @@ test "a refusal prints no report, and has its own exit code" with scenarios {
 test "the step that a refusal advises is short enough for the projects too" with scenarios {
   with_tool(() => {
     file = ditch_file + "[project Release]\ncost = 1\nSpring: flow_l_s = 250\n[study]\n"
-    expect run_on(file + "step_s = 1200") == CommandResult {
-      exit_code: 1,
-      stderr: "dawn: with Release, a step of 1200 s would carry water past the whole cell at "
-        + "Ditch 0-100 m. Set step_s to 400 or less in [study]\n",
-    }
+    expect run_on(file + "step_s = 1200")
+      == refused("with Release, " + too_long(1200, "Ditch 0-100 m", 400))
 
     expect run_on(file + "step_s = 400").exit_code == 0
   })
@@ -81,10 +73,8 @@ test "a project that dries the stream is refused, unless --with leaves it out" w
   with_tool(() => {
     projects = "[project Cap]\ncost = 1\nSpring: flow_l_s = 0\n"
       + "[project Trees]\ncost = 1\nDitch: shade_percent = 50"
-    expect run_on(ditch_file + projects) == CommandResult {
-      exit_code: 1,
-      stderr: "dawn: with Cap, Ditch 0-100 m is dry, as no inflow or reach feeds it\n",
-    }
+    expect run_on(ditch_file + projects)
+      == refused("with Cap, Ditch 0-100 m is dry, as no inflow or reach feeds it")
 
     expect run_command("in --with Trees").exit_code == 0
   })
@@ -122,18 +112,12 @@ test "--with shows the stream after the projects that it names" with scenarios {
     )
 
     both = run_command("in --with 'Cut weeds' --with Shade")
-    expect run_command("in --with Weir")
-      == CommandResult { exit_code: 1, stderr: "dawn: no project is named \"Weir\"\n" }
-    expect run_command("in --with 'Cut weeds' --with 'Trim weeds'") == CommandResult {
-      exit_code: 1,
-      stderr: "dawn: Cut weeds and Trim weeds both set Ditch: weeds_percent\n",
-    }
+    expect run_command("in --with Weir") == refused(`no project is named "Weir"`)
+    expect run_command("in --with 'Cut weeds' --with 'Trim weeds'")
+      == refused("Cut weeds and Trim weeds both set Ditch: weeds_percent")
 
-    expect run_command("in --with Flood") == CommandResult {
-      exit_code: 1,
-      stderr: "dawn: with Flood, a step of 60 s would carry water past the whole cell at "
-        + "Ditch 0-100 m. Set step_s to 50 or less in [study]\n",
-    }
+    expect run_command("in --with Flood")
+      == refused("with Flood, " + too_long(60, "Ditch 0-100 m", 50))
 
     rewritten = run_on(ditch_file + "shade_percent = 60")
     expect both == CommandResult { stdout: "With Cut weeds + Shade:\n" + rewritten.stdout }
@@ -445,13 +429,13 @@ test "a project that lifts 100 m and ruins 4,900 m is marked, and isn't picked" 
   })
 }
 
-fn arm(name: Str, metres: Int, oxygen: Str) -> Text {
-  inert_reach(name, metres, into: "Main") + clean_inflow("{name} spring", name, 10, oxygen)
+fn arm(name: Str, metres: Int, oxygen: Str, flow: Int = 10) -> Text {
+  inert_reach(name, metres, into: "Main") + clean_inflow("{name} spring", name, flow, oxygen)
 }
 
 // Arms flow into a river that's too large for them to make it fail.
-fn river(budget: Int?) -> Text {
-  day_and_study(budget) + inert_reach("Main", 100) + clean_inflow("River", "Main", 200, "9")
+fn river(budget: Int?, metres: Int = 100, oxygen: Str = "9") -> Text {
+  day_and_study(budget) + inert_reach("Main", metres) + clean_inflow("River", "Main", 200, oxygen)
 }
 
 // These lie on each side of the limit of 5 mg/L, and of a fall of 0.5.
@@ -794,16 +778,8 @@ test "--with shows a plan's worst under a drought and a heat wave" with scenario
   with_tool(() => {
     write_file(
       "in",
-      mill_creek.replace("[study]", "[study]\ncell_m = 250\nstep_s = 600") + """
-        [condition Drought]
-        Headwater: flow_l_s = 50
-        Dairy spring: flow_l_s = 12.5
-        [condition Heat wave]
-        air_low_c = 22
-        air_high_c = 37
-        """,
+      mill_creek.replace("[study]", "[study]\ncell_m = 250\nstep_s = 600") + hard_days,
     )
-
     expect run_command("in --with 'Plant willows' --with 'Dairy lagoon'") == CommandResult {
       stdout: """
         With Plant willows + Dairy lagoon:
@@ -841,18 +817,10 @@ test "--with shows a plan's worst under a drought and a heat wave" with scenario
   })
 }
 
-fn spring_arm(name: Str, metres: Int, oxygen: Str) -> Text {
-  inert_reach(name, metres, into: "Main") + clean_inflow("{name} spring", name, 20, oxygen)
-}
-
-fn long_river(budget: Int) -> Text {
-  day_and_study(budget) + inert_reach("Main", 1000) + clean_inflow("River", "Main", 200, "8")
-}
-
-const three_arms = long_river(3000)
-  + spring_arm("East", 600, "4")
-  + spring_arm("West", 400, "4")
-  + spring_arm("North", 200, "7")
+const three_arms = river(3000, metres: 1000, oxygen: "8")
+  + arm("East", 600, "4", flow: 20)
+  + arm("West", 400, "4", flow: 20)
+  + arm("North", 200, "7", flow: 20)
   + clean_inflow("East drain", "East", 0, "0")
   + """
     [project Aerate east]
@@ -947,7 +915,9 @@ test "--under takes one name that the file has" with scenarios {
 
 test "harm on a good day counts, though the cell's worst day is no worse" with scenarios {
   with_tool(() => {
-    text = long_river(1000) + spring_arm("East", 600, "5.1") + spring_arm("West", 400, "4")
+    text = river(1000, metres: 1000, oxygen: "8")
+      + arm("East", 600, "5.1", flow: 20)
+      + arm("West", 400, "4", flow: 20)
     swap = """
       [project Swap]
       cost = 1000
