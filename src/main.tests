@@ -231,8 +231,11 @@ fn ditch_levels(plan: [Offer]) -> List<Int> {
   levels
 }
 
+// What a plan does to a stream, in metres. `rescued` is net of what's `lost`.
+data Effect { rescued: Int, lost: Int, worse: Int }
+
 // A plan as it's worked out by hand. `projects` are positions in the file.
-data Tally { projects: List<Int>, cost: Int, rescued: Int, lost: Int, worse: Int }
+data Tally { projects: List<Int>, cost: Int, effect: Effect }
 
 fn Tally.name(self) -> Text { @projects.map(at => "P{at}").join(" + ") }
 
@@ -246,8 +249,8 @@ fn plans_among(count: Int) -> List<List<Int>> {
   plans
 }
 
-// Returns the metres rescued, made to fail and made worse, from the level of each part of a stream.
-fn rescue_and_harm(lengths: [Int], today: [Int], after: [Int], limit: Int) -> (Int, Int, Int) {
+// Works from the length and the level of each part of a stream, under one condition.
+fn rescue_and_harm(lengths: [Int], today: [Int], after: [Int], limit: Int) -> Effect {
   var rescued = 0, lost = 0, worse = 0
   for at, metres in lengths {
     if today[at] < limit { rescued += metres }
@@ -256,31 +259,39 @@ fn rescue_and_harm(lengths: [Int], today: [Int], after: [Int], limit: Int) -> (I
     if today[at] < limit and after[at] + 500 <= today[at] { worse += metres }
   }
 
-  (rescued, lost, worse)
+  Effect { rescued, lost, worse }
 }
 
 // All the harm that a plan does, with `separator` between its kinds.
-fn harm_text(plan: Tally, separator: Str) -> Text {
-  kinds = [(plan.lost, "fail that passes now"), (plan.worse, "worse that fails now")]
+fn harm_text(effect: Effect, separator: Str) -> Text {
+  kinds = [(effect.lost, "fail that passes now"), (effect.worse, "worse that fails now")]
   kinds
-    .filter(kind => kind.0 > 0)
+    .filter(((metres, _)) => metres > 0)
     .map(((metres, what)) => "makes {metres.with_commas()} m {what}")
     .join(separator)
 }
 
-fn last_line_for(affordable: [Tally], budget: Price?) -> Text {
+fn affordable(plans: [Tally], budget: Price?) -> List<Tally> {
+  plans.filter(plan => not (budget is some(most) and plan.cost > most))
+}
+
+fn pick_among(plans: [Tally], budget: Price?) -> Tally? {
+  affordable(plans, budget)
+    .filter(plan => plan.effect.rescued > plan.effect.worse)
+    .sorted_by(plan => (plan.effect.worse - plan.effect.rescued, plan.cost))
+    .first()
+}
+
+fn last_line_for(plans: [Tally], budget: Price?) -> Text {
   within_budget = if budget is some(most) { " within the budget of {most}" } else { "" }
-  if affordable.all(plan => plan.rescued <= 0) {
+  if affordable(plans, budget).all(plan => plan.effect.rescued <= 0) {
     return "No project or pair{within_budget} leaves less of the stream failing."
   }
 
-  best = affordable.sorted_by(plan => (plan.worse - plan.rescued, plan.cost))[0]
-  if best.worse >= best.rescued {
-    return "No project or pair{within_budget} rescues more stream than it makes worse."
-  }
-
-  harm = harm_text(best, " and ")
-  "Helps most{within_budget}: {best.name()}, which rescues {best.rescued.with_commas()} m "
+  best = pick_among(plans, budget)
+    else return "No project or pair{within_budget} rescues more stream than it makes worse."
+  harm = harm_text(best.effect, " and ")
+  "Helps most{within_budget}: {best.name()}, which rescues {best.effect.rescued.with_commas()} m "
     + if harm.is_empty() { "for {best.cost}." } else { "for {best.cost}, but {harm}." }
 }
 
@@ -294,12 +305,11 @@ fn expect_sound_advice(report: Str, plans: [Tally], budget: Price?) {
       continue
     }
 
-    harm = harm_text(plan, "; ")
+    harm = harm_text(plan.effect, "; ")
     expect row.ends_with(harm) and row.count("makes") == harm.count("makes")
   }
 
-  affordable = plans.filter(plan => not (budget is some(most) and plan.cost > most))
-  expect report.ends_with("\n{last_line_for(affordable, budget)}\n")
+  expect report.ends_with("\n{last_line_for(plans, budget)}\n")
 }
 
 fn expect_best_plan(offers: [Offer], limit: Milligrams, budget: Price?) {
@@ -307,9 +317,8 @@ fn expect_best_plan(offers: [Offer], limit: Milligrams, budget: Price?) {
   for projects in plans_among(offers.size) {
     plan = projects.map(at => offers[at])
     if plan is [a, b] and a.source == b.source and a.oxygen != b.oxygen { continue }
-    (rescued, lost, worse) =
-      rescue_and_harm(metres_below, ditch_levels([]), ditch_levels(plan), 1000 * limit)
-    plans.push(Tally { projects, cost: plan.sum(offer => offer.cost), rescued, lost, worse })
+    effect = rescue_and_harm(metres_below, ditch_levels([]), ditch_levels(plan), 1000 * limit)
+    plans.push(Tally { projects, cost: plan.sum(offer => offer.cost), effect })
   }
 
   expect_sound_advice(report_on(offers_file(offers, limit, budget), []), plans, budget)
@@ -495,8 +504,8 @@ test "harm of both kinds is always shown, and weighed against the rescue" (
       plan.filter_map(trade => trade.springs[at]).first()?.level else today[at]
     })
 
-    (rescued, lost, worse) = rescue_and_harm(lengths, today, after, 5000)
-    plans.push(Tally { projects, cost: plan.sum(trade => trade.cost), rescued, lost, worse })
+    effect = rescue_and_harm(lengths, today, after, 5000)
+    plans.push(Tally { projects, cost: plan.sum(trade => trade.cost), effect })
   }
 
   expect_sound_advice(report_on(trades_file(arms, trades, budget), []), plans, budget)
@@ -1163,10 +1172,10 @@ fn twins_file(base: [Milligrams], days: [[Tweak; 2]], remedies: [Remedy], budget
 
 // Each arm's level under Base and then under each other condition.
 fn twin_levels(base: [Milligrams], days: [[Tweak; 2]], plan: [Remedy]) -> List<List<Int>> {
-  List.filled_by(days.size + 1, day => {
+  List.filled_by(days.size + 1, condition => {
     var oxygen = copy base
-    if day > 0 {
-      for tweak in days[day - 1] { oxygen[tweak.inflow] = tweak.oxygen }
+    if condition > 0 {
+      for tweak in days[condition - 1] { oxygen[tweak.inflow] = tweak.oxygen }
     }
 
     for remedy in plan {
@@ -1199,11 +1208,11 @@ fn twin_metres_lost(today: [List<Int>], after: [List<Int>]) -> Int {
 fn twin_metres_worse(today: [List<Int>], after: [List<Int>]) -> Int {
   var worse = 0
   for at, metres in twin_metres {
-    alone = List.filled_by(today.size, day => {
-      rescue_and_harm([metres], [today[day][at]], [after[day][at]], 5000)
+    alone = List.filled_by(today.size, condition => {
+      rescue_and_harm([metres], [today[condition][at]], [after[condition][at]], 5000)
     })
 
-    if today.any(day => day[at] < 5000) and alone.any(found => found.1 > 0 or found.2 > 0) {
+    if today.any(day => day[at] < 5000) and alone.any(effect => effect.lost + effect.worse > 0) {
       worse += metres
     }
   }
@@ -1211,11 +1220,12 @@ fn twin_metres_worse(today: [List<Int>], after: [List<Int>]) -> Int {
   worse
 }
 
-fn pick_among(plans: [Tally], budget: Price?) -> Tally? {
-  plans
-    .filter(plan => plan.rescued > plan.worse and not (budget is some(most) and plan.cost > most))
-    .sorted_by(plan => (plan.worse - plan.rescued, plan.cost))
-    .first()
+fn twin_effect(today: [List<Int>], after: [List<Int>]) -> Effect {
+  Effect {
+    rescued: twin_metres_failing(today) - twin_metres_failing(after),
+    lost: twin_metres_lost(today, after),
+    worse: twin_metres_worse(today, after),
+  }
 }
 
 // Whether some line has just these words, however they're spaced.
@@ -1242,12 +1252,10 @@ test "a good day hides neither a bad one nor harm, whatever the conditions and p
 
     after = twin_levels(base, days, plan)
     cost = plan.sum(remedy => remedy.cost)
-    rescued = twin_metres_failing(today) - twin_metres_failing(after)
-    (lost, worse) = (twin_metres_lost(today, after), twin_metres_worse(today, after))
-    plans.push(Tally { projects, cost, rescued, lost, worse })
-    for day, edit own in alone {
-      (own_rescue, own_lost, own_worse) = rescue_and_harm(twin_metres, today[day], after[day], 5000)
-      own.push(Tally { projects, cost, rescued: own_rescue, lost: own_lost, worse: own_worse })
+    plans.push(Tally { projects, cost, effect: twin_effect(today, after) })
+    for condition, edit own in alone {
+      effect = rescue_and_harm(twin_metres, today[condition], after[condition], 5000)
+      own.push(Tally { projects, cost, effect })
     }
   }
 
@@ -1264,10 +1272,10 @@ test "a good day hides neither a bad one nor harm, whatever the conditions and p
   expect_sound_advice(ranking + (rest.cut_text("\n\n").1 else ""), plans, budget)
 
   pick = pick_among(plans, budget)
-  for day, own in alone {
-    name = if day == 0 { "Base" } else { "C{day}" }
+  for condition, own in alone {
+    name = if condition == 0 { "Base" } else { "C{condition}" }
     under_this = own.first_where(plan => pick is some(best) and plan.projects == best.projects)
-    rescued = if under_this is some(plan) { "{plan.rescued} m" } else { "-" }
+    rescued = if under_this is some(plan) { "{plan.effect.rescued} m" } else { "-" }
     expect has_row(rest, "{name} {rescued} {pick_among(own, budget)?.name() else "none"}")
   }
 }
