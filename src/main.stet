@@ -51,7 +51,7 @@ fn study_report(study: Study, project_names: [Text], hours: Hours?) -> Text {
   "{report}\n{project_report(compare(study, outcomes), study.budget)}"
 }
 
-fn report_on(
+pub fn report_on(
   text: Str,
   project_names: [Text],
   condition_name: Text? = none,

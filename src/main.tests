@@ -1,13 +1,14 @@
 // These tests run the real main on a simulated machine.
 import server/scenarios { CommandResult, run_command, start_command, write_file }
 import ./samples { ditch_file, drained_file }
-
-fn with_tool(scene: fn()) { scenarios.run(main, autostart: false, scene) }
-
-fn run_on(text: Str) -> CommandResult {
-  write_file("in", text)
-  run_command("in")
+import ./end_to_end/helpers/command { all_day, expect_ranking, has_row, refused, run_on, too_long }
+import ./end_to_end/helpers/files {
+  arm, brook, clean_inflow, creek_alone, day_and_study, drained_brook, drought, floods, hard_days,
+  inert_reach, mill_creek, river, slough, three_arms,
 }
+
+// Installs main on a simulated machine, and plays the scene there.
+pub fn with_tool(scene: fn()) { scenarios.run(main, autostart: false, scene) }
 
 test "a weedy ditch fails only around dawn" with scenarios {
   with_tool(() => {
@@ -396,30 +397,6 @@ test "the advised step suits every condition and plan" (all_works: [Works; 2], d
   expect_longest_step(all_works, days, none)
 }
 
-// A shaded reach in which only mixing changes the oxygen.
-fn inert_reach(name: Str, metres: Int, into: Str? = none) -> Text {
-  "[reach {name}]\nlength_m = {metres}\nwidth_m = 4\ndepth_m = 0.5\nshade_percent = 100\n"
-    + "bed_demand_g_m2_day = 0\nreaeration_per_day = 0\n"
-    + if into is some(below) { "into = {below}\n" } else { "" }
-}
-
-fn clean_inflow(name: Str, reach: Str, flow: Int, oxygen: Str) -> Text {
-  "[inflow {name}]\nreach = {reach}\nflow_l_s = {flow}\ntemperature_c = 18\n"
-    + "oxygen_mg_l = {oxygen}\nwaste_mg_l = 0\n"
-}
-
-fn day_and_study(budget: Int?) -> Text {
-  "[day]\nsunrise = 06:00\nsunset = 20:00\nair_low_c = 16\nair_high_c = 28\n[study]\nstep_s = 600\n"
-    + if budget is some(most) { "budget = {most}\n" } else { "" }
-}
-
-// The projects add just `ranking`, under its title, to the report on the stream alone.
-fn expect_ranking(stream: Str, projects: Str, ranking: Str) {
-  title = "Projects, by stream rescued for the money (judged by the daily low)"
-  hours = run_on(stream).stdout
-  expect run_on(stream + projects) == CommandResult { stdout: "{hours}\n{title}\n{ranking}\n" }
-}
-
 test "a project that lifts 100 m and ruins 4,900 m is marked, and isn't picked" with scenarios {
   with_tool(() => {
     stream = day_and_study(none)
@@ -436,15 +413,6 @@ test "a project that lifts 100 m and ruins 4,900 m is marked, and isn't picked" 
       """
     expect_ranking(stream, projects, ranking)
   })
-}
-
-fn arm(name: Str, metres: Int, oxygen: Str, flow: Int = 10) -> Text {
-  inert_reach(name, metres, into: "Main") + clean_inflow("{name} spring", name, flow, oxygen)
-}
-
-// Arms flow into a river that's too large for them to make it fail.
-fn river(budget: Int?, metres: Int = 100, oxygen: Str = "9") -> Text {
-  day_and_study(budget) + inert_reach("Main", metres) + clean_inflow("River", "Main", 200, oxygen)
 }
 
 // These lie on each side of the limit of 5 mg/L, and of a fall of 0.5.
@@ -679,23 +647,6 @@ test "a pair can make water worse that neither project does alone" with scenario
   })
 }
 
-fn refused(message: Str) -> CommandResult {
-  CommandResult { exit_code: 1, stderr: "dawn: {message}\n" }
-}
-
-fn too_long(step: Int, place: Str, advised: Int) -> Text {
-  "a step of {step} s would carry water past the whole cell at {place}. "
-    + "Set step_s to {advised} or less in [study]"
-}
-
-const brook =
-  day_and_study(none) + inert_reach("Brook", 400) + clean_inflow("Spring", "Brook", 100, "8")
-
-const drought = "[condition Drought]\nSpring: flow_l_s = 0\n"
-
-const floods =
-  "[condition Wet]\nSpring: flow_l_s = 400\n[condition Flood]\nSpring: flow_l_s = 1000\n"
-
 test "a refused step names the condition that needs the shortest" with scenarios {
   with_tool(() => {
     expect run_on(brook + floods) == refused("under Flood, " + too_long(600, "Brook 0-100 m", 200))
@@ -725,19 +676,6 @@ test "a condition that leaves an impossible day is refused at its line" with sce
     expect run_on(brook + "[condition Warm nights]\nair_low_c = 29")
       == refused("line 21: air_high_c must be a number from 29 to 50")
   })
-}
-
-// The list of hours, for stretches that are the same all day.
-fn all_day(stretches: [Text]) -> Text {
-  var text = "Low-oxygen stretches by hour\nHour         Length  Lowest mg/L  Stretch\n"
-  for hour in 0..24 {
-    span = "{hour.zero_pad(2)}:00-{(hour + 1).zero_pad(2)}:00"
-    for at, stretch in stretches {
-      text += "{if at == 0 { span } else { " ".repeat(span.size) }}   {stretch}\n"
-    }
-  }
-
-  text
 }
 
 test "cells that fail under different conditions are one stretch" with scenarios {
@@ -779,9 +717,6 @@ test "a stream that's healthy under every condition still lists them" with scena
       """)
   })
 }
-
-const mill_creek: Str = embed "../examples/mill-creek.txt"
-const hard_days: Str = embed "../examples/hard-days.txt"
 
 test "--with shows a plan's worst under a drought and a heat wave" with scenarios {
   with_tool(() => {
@@ -826,28 +761,6 @@ test "--with shows a plan's worst under a drought and a heat wave" with scenario
   })
 }
 
-const three_arms = river(3000, metres: 1000, oxygen: "8")
-  + arm("East", 600, "4", flow: 20)
-  + arm("West", 400, "4", flow: 20)
-  + arm("North", 200, "7", flow: 20)
-  + clean_inflow("East drain", "East", 0, "0")
-  + """
-    [project Aerate east]
-    cost = 2000
-    East spring: oxygen_mg_l = 6
-    [project Aerate west]
-    cost = 2500
-    West spring: oxygen_mg_l = 6
-    [project Aerate north]
-    cost = 2000
-    North spring: oxygen_mg_l = 9
-    [condition Storm]
-    East drain: flow_l_s = 10
-    [condition Drought]
-    North spring: oxygen_mg_l = 3
-    West spring: oxygen_mg_l = 5
-    """
-
 test "--under works with --with" with scenarios {
   with_tool(() => {
     write_file("in", three_arms)
@@ -867,17 +780,6 @@ test "--under works with --with" with scenarios {
         """,
     }
   })
-}
-
-// The brook runs dry if both drains are closed while the spring has no flow.
-fn drained_brook(spring_flow: Int) -> Text {
-  day_and_study(none)
-    + inert_reach("Brook", 400)
-    + clean_inflow("Drain A", "Brook", 10, "1")
-    + clean_inflow("Drain B", "Brook", 10, "1")
-    + clean_inflow("Spring", "Brook", spring_flow, "8")
-    + "[project Close A]\ncost = 1000\nDrain A: flow_l_s = 0\n"
-    + "[project Close B]\ncost = 2000\nDrain B: flow_l_s = 0\n"
 }
 
 test "--under prints the report of a file that describes only that day" with scenarios {
@@ -1228,11 +1130,6 @@ fn twin_effect(today: [List<Int>], after: [List<Int>]) -> Effect {
   }
 }
 
-// Whether some line has just these words, however they're spaced.
-fn has_row(report: Str, row: Str) -> Bool {
-  report.lines().any(line => line.words().list() == row.words().list())
-}
-
 test "a good day hides neither a bad one nor harm, whatever the conditions and projects" (
   base: [Milligrams; 6],
   days: [[Tweak; 2]; 2],
@@ -1383,8 +1280,6 @@ test "each condition's figures are those of a file that describes only that day"
     expect_condition_row(report, name, only_day)
   }
 }
-
-const creek_alone: Text = mill_creek.cut_text("[project ").0
 
 test "--hours narrows the report to a morning" with scenarios {
   with_tool(() => {
@@ -1688,8 +1583,6 @@ test "a file that's pasted from a mail is read as it looks" with scenarios {
     expect_ranking(stream, projects, ranking)
   })
 }
-
-const slough: Str = embed "../examples/slough.txt"
 
 test "short cells find the bad dawn in a slow, weedy reach" with scenarios {
   with_tool(() => {
