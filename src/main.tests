@@ -6,6 +6,12 @@ import ./end_to_end/helpers/files {
   arm, brook, clean_inflow, creek_alone, day_and_study, drained_brook, drought, floods, hard_days,
   inert_reach, mill_creek, river, slough, three_arms,
 }
+import ./end_to_end/helpers/hand_model {
+  Effect, Milligrams, Notch, Price, Tally, expect_sound_advice, pick_among, plans_among,
+  rescue_and_harm,
+}
+import ./end_to_end/helpers/summers { Summer, Unusual, expect_condition_row, summer_file }
+import ./end_to_end/helpers/twins { Remedy, Tweak, oxygen_set, twin_metres, twins_file }
 
 // Installs main on a simulated machine, and plays the scene there.
 pub fn with_tool(scene: fn()) { scenarios.run(main, autostart: false, scene) }
@@ -198,8 +204,6 @@ const inflow_names: List<Text> = ["Spring", "Drain1", "Drain2", "Drain3"]
 const metres_below = [1000, 2000, 2500, 500]
 const oxygen_today = [9, 3, 2, 3]
 
-type Milligrams = Int where 1 <= it <= 9
-type Price = Int where 0 <= it <= 9
 type Source = Int where 0 <= it < 4
 data Offer { source: Source, oxygen: Milligrams, cost: Price }
 
@@ -230,87 +234,6 @@ fn ditch_levels(plan: [Offer]) -> List<Int> {
   }
 
   levels
-}
-
-// What a plan does to a stream, in metres. `rescued` is net of what's `lost`.
-data Effect { rescued: Int, lost: Int, worse: Int }
-
-// A plan as it's worked out by hand. `projects` are positions in the file.
-data Tally { projects: List<Int>, cost: Int, effect: Effect }
-
-fn Tally.name(self) -> Text { @projects.map(at => "P{at}").join(" + ") }
-
-// Each project alone and then each pair, in the file's order.
-fn plans_among(count: Int) -> List<List<Int>> {
-  var plans = List.filled_by(count, at => List.filled(1, at))
-  for first in 0..count {
-    for second in first + 1..count { plans.push([first, second]) }
-  }
-
-  plans
-}
-
-// Works from the length and the level of each part of a stream, under one condition.
-fn rescue_and_harm(lengths: [Int], today: [Int], after: [Int], limit: Int) -> Effect {
-  var rescued = 0, lost = 0, worse = 0
-  for at, metres in lengths {
-    if today[at] < limit { rescued += metres }
-    if after[at] < limit { rescued -= metres }
-    if after[at] < limit <= today[at] { lost += metres }
-    if today[at] < limit and after[at] + 500 <= today[at] { worse += metres }
-  }
-
-  Effect { rescued, lost, worse }
-}
-
-// All the harm that a plan does, with `separator` between its kinds.
-fn harm_text(effect: Effect, separator: Str) -> Text {
-  kinds = [(effect.lost, "fail that passes now"), (effect.worse, "worse that fails now")]
-  kinds
-    .filter(((metres, _)) => metres > 0)
-    .map(((metres, what)) => "makes {metres.with_commas()} m {what}")
-    .join(separator)
-}
-
-fn affordable(plans: [Tally], budget: Price?) -> List<Tally> {
-  plans.filter(plan => not (budget is some(most) and plan.cost > most))
-}
-
-fn pick_among(plans: [Tally], budget: Price?) -> Tally? {
-  affordable(plans, budget)
-    .filter(plan => plan.effect.rescued > plan.effect.worse)
-    .sorted_by(plan => (plan.effect.worse - plan.effect.rescued, plan.cost))
-    .first()
-}
-
-fn last_line_for(plans: [Tally], budget: Price?) -> Text {
-  within_budget = if budget is some(most) { " within the budget of {most}" } else { "" }
-  if affordable(plans, budget).all(plan => plan.effect.rescued <= 0) {
-    return "No project or pair{within_budget} leaves less of the stream failing."
-  }
-
-  best = pick_among(plans, budget)
-    else return "No project or pair{within_budget} rescues more stream than it makes worse."
-  harm = harm_text(best.effect, " and ")
-  "Helps most{within_budget}: {best.name()}, which rescues {best.effect.rescued.with_commas()} m "
-    + if harm.is_empty() { "for {best.cost}." } else { "for {best.cost}, but {harm}." }
-}
-
-// Every project is listed, every row owns up to its harm, and the last line names the best plan and
-// all of its harm.
-fn expect_sound_advice(report: Str, plans: [Tally], budget: Price?) {
-  lines = report.lines()
-  for plan in plans {
-    row = lines.first_where(line => line.contains("  {plan.name()}  ")) else {
-      expect plan.projects.size == 2
-      continue
-    }
-
-    harm = harm_text(plan.effect, "; ")
-    expect row.ends_with(harm) and row.count("makes") == harm.count("makes")
-  }
-
-  expect report.ends_with("\n{last_line_for(plans, budget)}\n")
 }
 
 fn expect_best_plan(offers: [Offer], limit: Milligrams, budget: Price?) {
@@ -348,7 +271,6 @@ test "the best pair is picked wherever its projects are in the file" {
 
 // A project that changes how fast the water crosses the ditch.
 type Dimension = flow | width | depth
-type Notch = Int where 1 <= it <= 9
 data Works { dimension: Dimension, notch: Notch, cost: Price }
 
 fn Works.change(self) -> Text {
@@ -1036,42 +958,6 @@ test "--under names the overrides of its own condition, and of no other" with sc
   })
 }
 
-// Three arms each have two inflows of the same flow, so an arm's level is the mean of their oxygen.
-// Projects and conditions may both set any of the six.
-const twin_metres = [100, 200, 400]
-data Tweak { inflow: Twin, oxygen: Milligrams }
-type Twin = Int where 0 <= it < 6
-data Remedy { tweaks: [Tweak; 2], cost: Price }
-
-// A key may be given only once, so the last tweak of an inflow stands.
-fn oxygen_set(tweaks: [Tweak], inflow: Int) -> Milligrams? {
-  tweaks.last_where(tweak => tweak.inflow == inflow)?.oxygen
-}
-
-fn tweak_lines(tweaks: [Tweak]) -> Text {
-  var text = ""
-  for inflow in 0..6 {
-    text += "In{inflow}: oxygen_mg_l = {oxygen_set(tweaks, inflow) else continue}\n"
-  }
-
-  text
-}
-
-fn twins_file(base: [Milligrams], days: [[Tweak; 2]], remedies: [Remedy], budget: Price?) -> Text {
-  var text = river(budget)
-  for at, metres in twin_metres { text += inert_reach("Arm{at}", metres, into: "Main") }
-  for at, oxygen in base {
-    text += clean_inflow("In{at}", "Arm{at / 2}", 10, "{oxygen}")
-  }
-
-  for at, day in days { text += "[condition C{at + 1}]\n{tweak_lines(day)}" }
-  for at, remedy in remedies {
-    text += "[project P{at}]\ncost = {remedy.cost}\n{tweak_lines(remedy.tweaks)}"
-  }
-
-  text
-}
-
 // Each arm's level under Base and then under each other condition.
 fn twin_levels(base: [Milligrams], days: [[Tweak; 2]], plan: [Remedy]) -> List<List<Int>> {
   List.filled_by(days.size + 1, condition => {
@@ -1211,39 +1097,6 @@ test "a ranking names each project that overrides a condition that it's made und
     lines = report_on(text, [], under).lines().map(line => "{line}")
     expect lines.filter(line => line.contains(" overrides ")) == expected
   }
-}
-
-// A day in a weedy ditch, on which the weather and the flow do matter.
-data Summer { heat: Notch, sun: Notch, flow: Notch, weeds: Notch }
-
-// A condition changes only the keys that it has.
-data Unusual { heat: Notch?, sun: Notch?, flow: Notch, weeds: Notch? }
-
-fn summer_file(summer: Summer) -> Text {
-  ditch_file
-      .replace(
-        "air_high_c = 30",
-        "air_high_c = {20 + 3 * summer.heat}\nnoon_sun_w_m2 = {summer.sun}00",
-      )
-      .replace("flow_l_s = 100", "flow_l_s = {summer.flow * 20}")
-    + "weeds_percent = {summer.weeds + 1}0\nbed_demand_g_m2_day = 4\n[study]\ncell_m = 1000\nstep_s = 1800\n"
-    + "[project Cut]\ncost = 2\nDitch: weeds_percent = 10\n"
-    + "[project Shade]\ncost = 3\nDitch: shade_percent = 60\n"
-}
-
-fn Unusual.entries(self) -> Text {
-  var text = "Spring: flow_l_s = {@flow * 20}\n"
-  if @heat is some(heat) { text += "air_high_c = {20 + 3 * heat}\n" }
-  if @sun is some(sun) { text += "noon_sun_w_m2 = {sun}00\n" }
-  if @weeds is some(weeds) { text += "Ditch: weeds_percent = {weeds + 1}0\n" }
-  text
-}
-
-fn expect_condition_row(report: Str, name: Str, only_day: Str) {
-  // The ditch is the whole stream, so its row has the day's failing length and its low.
-  row = only_day.lines().first_where(line => line.starts_with("Ditch ")) else panic("no ditch")
-  [_, _, _, failing, _, lowest, ..] = row.words().list() else panic("a short row")
-  expect has_row(report, "{name} {failing} m {lowest}")
 }
 
 test "each condition's figures are those of a file that describes only that day" (
