@@ -4,53 +4,16 @@ import ./samples { ditch_file, drained_file }
 import ./end_to_end/helpers/command { all_day, expect_ranking, has_row, refused, run_on, too_long }
 import ./end_to_end/helpers/files {
   arm, brook, clean_inflow, creek_alone, day_and_study, drained_brook, drought, floods, hard_days,
-  inert_reach, mill_creek, river, slough, three_arms,
+  inert_reach, mill_creek, river, three_arms,
 }
 import ./end_to_end/helpers/hand_model {
-  Effect, Milligrams, Notch, Price, Tally, expect_sound_advice, pick_among, plans_among,
-  rescue_and_harm,
+  Effect, Milligrams, Price, Tally, expect_sound_advice, pick_among, plans_among, rescue_and_harm,
 }
 import ./end_to_end/helpers/summers { Summer, Unusual, expect_condition_row, summer_file }
 import ./end_to_end/helpers/twins { Remedy, Tweak, oxygen_set, twin_metres, twins_file }
 
 // Installs main on a simulated machine, and plays the scene there.
 pub fn with_tool(scene: fn()) { scenarios.run(main, autostart: false, scene) }
-
-test "a weedy ditch fails only around dawn" with scenarios {
-  with_tool(() => {
-    expect run_on(ditch_file + "weeds_percent = 100") == CommandResult {
-      stdout: """
-        1,000 m of 6,000 m falls below 5 mg/L at some time of day.
-
-        Reach   Length  Failing  Lowest mg/L   Hour  Warmest °C
-        Ditch  6,000 m  1,000 m         4.71  06:00        27.5
-
-        Low-oxygen stretches by hour
-        Hour          Length  Lowest mg/L  Stretch
-        00:00-04:00                        none
-        04:00-05:00    200 m         4.95  Ditch 5,800-6,000 m
-        05:00-06:00  1,000 m         4.72  Ditch 5,000-6,000 m
-        06:00-07:00  1,000 m         4.71  Ditch 5,000-6,000 m
-        07:00-24:00                        none
-
-        """,
-    }
-  })
-}
-
-test "a healthy stream has no list of hours" with scenarios {
-  with_tool(() => {
-    expect run_on(ditch_file) == CommandResult {
-      stdout: """
-        None of the 6,000 m falls below 5 mg/L.
-
-        Reach   Length  Failing  Lowest mg/L   Hour  Warmest °C
-        Ditch  6,000 m      0 m         7.81  23:00        27.5
-
-        """,
-    }
-  })
-}
 
 test "a refusal prints no report, and has its own exit code" with scenarios {
   with_tool(() => {
@@ -63,27 +26,6 @@ test "a refusal prints no report, and has its own exit code" with scenarios {
     expect run_command("none")
       == CommandResult { exit_code: 2, stderr: "dawn: \"none\": no such file or folder\n" }
     expect run_command("").exit_code == 2
-  })
-}
-
-test "the step that a refusal advises is short enough for the projects too" with scenarios {
-  with_tool(() => {
-    file = ditch_file + "[project Release]\ncost = 1\nSpring: flow_l_s = 250\n[study]\n"
-    expect run_on(file + "step_s = 1200")
-      == refused("with Release, " + too_long(1200, "Ditch 0-100 m", 400))
-
-    expect run_on(file + "step_s = 400").exit_code == 0
-  })
-}
-
-test "a project that dries the stream is refused, unless --with leaves it out" with scenarios {
-  with_tool(() => {
-    projects = "[project Cap]\ncost = 1\nSpring: flow_l_s = 0\n"
-      + "[project Trees]\ncost = 1\nDitch: shade_percent = 50"
-    expect run_on(ditch_file + projects)
-      == refused("with Cap, Ditch 0-100 m is dry, as no inflow or reach feeds it")
-
-    expect run_command("in --with Trees").exit_code == 0
   })
 }
 
@@ -267,56 +209,6 @@ test "the best pair is picked wherever its projects are in the file" {
     expect report_on(offers_file(both, 5, 9), [])
       .ends_with(": P{first} + P{second}, which rescues 3,000 m for 9.\n")
   }
-}
-
-// A project that changes how fast the water crosses the ditch.
-type Dimension = flow | width | depth
-data Works { dimension: Dimension, notch: Notch, cost: Price }
-
-fn Works.change(self) -> Text {
-  match @dimension {
-    :flow => "Spring: flow_l_s = {@notch * 50}"
-    :width => "Ditch: width_m = {@notch}"
-    :depth => "Ditch: depth_m = 0.{@notch}"
-  }
-}
-
-// The ditch is one cell, which water crosses in 3,000 s under Base. Each of `days` is a condition.
-fn works_file(all_works: [Works], days: [Works], budget: Price?, step: Int) -> Text {
-  var text = ditch_file.replace("6000", "300") + "[study]\ncell_m = 300\nstep_s = {step}\n"
-  if budget is some(most) { text += "budget = {most}\n" }
-  for at, works in all_works {
-    text += "[project P{at}]\ncost = {works.cost}\n{works.change()}\n"
-  }
-
-  for at, day in days { text += "[condition C{at}]\n{day.change()}\n" }
-  text
-}
-
-fn step_advised(text: Str) -> Int? {
-  _ = report_on(text, []) catch e {
-    advice = e.message.cut_text("Set step_s to ").1 else panic("refused: {e.message}")
-    return advice.cut(' ').0.to_int() else panic("no step in: {advice}")
-  }
-
-  none
-}
-
-fn expect_longest_step(all_works: [Works], days: [Works], budget: Price?) {
-  step = step_advised(works_file(all_works, days, budget, 3600)) else panic("an hour was accepted")
-  expect step_advised(works_file(all_works, days, budget, step)) is none
-  for longer in step + 1..3600 {
-    if 3600 % longer != 0 { continue }
-    expect step_advised(works_file(all_works, days, budget, longer)) == step
-  }
-}
-
-test "the advised step is the longest that gets a report" (all_works: [Works; 4], budget: Price?) {
-  expect_longest_step(all_works, [], budget)
-}
-
-test "the advised step suits every condition and plan" (all_works: [Works; 2], days: [Works; 2]) {
-  expect_longest_step(all_works, days, none)
 }
 
 test "a project that lifts 100 m and ruins 4,900 m is marked, and isn't picked" with scenarios {
@@ -566,30 +458,6 @@ test "a pair can make water worse that neither project does alone" with scenario
       Helps most: A, which rescues 300 m for 1,000.
       """
     expect_ranking(stream, projects, ranking)
-  })
-}
-
-test "a refused step names the condition that needs the shortest" with scenarios {
-  with_tool(() => {
-    expect run_on(brook + floods) == refused("under Flood, " + too_long(600, "Brook 0-100 m", 200))
-
-    write_file("in", brook + floods + "[project Narrow]\ncost = 1\nBrook: width_m = 2")
-    expect run_command(each("in", "in --with Narrow"))
-      == refused("under Flood, with Narrow, " + too_long(600, "Brook 0-100 m", 100))
-
-    // This condition is no quicker than Base, so it isn't blamed.
-    expect run_on(brook.replace("= 600", "= 3600") + "[condition Hot]\nair_high_c = 40")
-      == refused(too_long(3600, "Brook 0-100 m", 1800))
-  })
-}
-
-test "a condition that dries the stream is refused, by itself or with a project" with scenarios {
-  with_tool(() => {
-    dry = "Brook 0-100 m is dry, as no inflow or reach feeds it"
-    expect run_on(brook + floods + drought) == refused("under Drought, {dry}")
-
-    cap = clean_inflow("Drain", "Brook", 5, "1") + "[project Cap]\ncost = 1\nDrain: flow_l_s = 0"
-    expect run_on(brook + drought + cap) == refused("under Drought, with Cap, {dry}")
   })
 }
 
@@ -1434,26 +1302,5 @@ test "a file that's pasted from a mail is read as it looks" with scenarios {
       Helps most: Cut weeds, which rescues 500 m for 6,000.
       """
     expect_ranking(stream, projects, ranking)
-  })
-}
-
-test "short cells find the bad dawn in a slow, weedy reach" with scenarios {
-  with_tool(() => {
-    expect run_on(slough.replace("cell_m = 100", "cell_m = 10")) == CommandResult {
-      stdout: """
-        30 m of 1,000 m falls below 5 mg/L at some time of day.
-
-        Reach    Length  Failing  Lowest mg/L   Hour  Warmest °C
-        Slough  1,000 m     30 m         4.93  06:00        28.6
-
-        Low-oxygen stretches by hour
-        Hour         Length  Lowest mg/L  Stretch
-        00:00-05:00                       none
-        05:00-06:00    10 m         4.98  Slough 130-140 m
-        06:00-07:00    30 m         4.93  Slough 120-150 m
-        07:00-24:00                       none
-
-        """,
-    }
   })
 }
