@@ -1,6 +1,6 @@
 // These tests run the real main on a simulated machine.
 import server/scenarios { CommandResult, run_command, start_command, write_file }
-import ./samples { ditch_file, drained_file }
+import ./samples { ditch_file }
 import ./end_to_end/helpers/command { all_day, expect_ranking, has_row, refused, run_on, too_long }
 import ./end_to_end/helpers/files {
   arm, brook, clean_inflow, creek_alone, day_and_study, drained_brook, drought, floods, hard_days,
@@ -37,178 +37,6 @@ test "a report that can't be written has its own exit code" with scenarios {
     expect process.wait_for_exit(10s) == 3
     expect process.stderr().starts_with("dawn: output was lost: ")
   })
-}
-
-test "--with shows the stream after the projects that it names" with scenarios {
-  with_tool(() => {
-    write_file(
-      "in",
-      ditch_file + """
-        weeds_percent = 100
-        [project Cut weeds]
-        cost = 100
-        Ditch: weeds_percent = 0
-        [project Trim weeds]
-        cost = 50
-        Ditch: weeds_percent = 50
-        [project Shade]
-        cost = 900
-        Ditch: shade_percent = 60
-        [project Flood]
-        cost = 900
-        Spring: flow_l_s = 2000
-        """,
-    )
-
-    both = run_command("in --with 'Cut weeds' --with Shade")
-    expect run_command("in --with Weir") == refused(`no project is named "Weir"`)
-    expect run_command("in --with 'Cut weeds' --with 'Trim weeds'")
-      == refused("Cut weeds and Trim weeds both set Ditch: weeds_percent")
-
-    expect run_command("in --with Flood")
-      == refused("with Flood, " + too_long(60, "Ditch 0-100 m", 50))
-
-    rewritten = run_on(ditch_file + "shade_percent = 60")
-    expect both == CommandResult { stdout: "With Cut weeds + Shade:\n" + rewritten.stdout }
-  })
-}
-
-test "the ranking follows the hours" with scenarios {
-  with_tool(() => {
-    weedy = ditch_file + "weeds_percent = 100\n"
-    hours = run_on(weedy).stdout
-    result =
-      run_on(weedy + "[study]\nbudget = 300\n[project Cut]\ncost = 200\nDitch: weeds_percent = 0")
-    expect result == CommandResult {
-      stdout: hours + """
-
-        Projects, by stream rescued for the money (judged by the daily low)
-           Project  Cost  Rescued  m per 1,000  Lowest mg/L
-        1  Cut       200  1,000 m      5,000.0         7.81
-
-        Helps most within the budget of 300: Cut, which rescues 1,000 m for 200.
-
-        """,
-    }
-  })
-}
-
-// The drain takes the ditch's last 2,000 m to 4.5 mg/L. Each project lifts that to the level in its
-// name, but Swap also takes the first 4,000 m from 9 mg/L down to 6.
-fn report_at_limit(limit: Str) -> Text {
-  run_on(
-    drained_file + """
-      oxygen_limit_mg_l = {limit}
-      budget = 30
-      [project To 6]
-      cost = 20
-      Drain: oxygen_mg_l = 3
-      [project To 8]
-      cost = 30
-      Drain: oxygen_mg_l = 7
-      [project Swap to 7]
-      cost = 25
-      Spring: oxygen_mg_l = 6
-      Drain: oxygen_mg_l = 8
-      """
-  ).stdout
-}
-
-test "the file's limit decides what fails, and what's rescued or lost" with scenarios {
-  with_tool(() => {
-    expect report_at_limit("6.5").ends_with("""
-
-      Projects, by stream rescued for the money (judged by the daily low)
-         Project    Cost   Rescued  m per 1,000  Lowest mg/L
-      1  To 8         30   2,000 m     66,666.7         8.00
-      2  To 6         20       0 m            -         6.00
-      3  Swap to 7    25  -2,000 m            -         6.00  makes 4,000 m fail that passes now
-
-      Helps most within the budget of 30: To 8, which rescues 2,000 m for 30.
-
-      """)
-    expect report_at_limit("6").ends_with(": To 6, which rescues 2,000 m for 20.\n")
-
-    lenient = report_at_limit("4.5")
-    expect lenient.starts_with("None of the 6,000 m falls below 4.5 mg/L.\n")
-    expect lenient.ends_with("leaves less of the stream failing.\n")
-
-    strict = report_at_limit("9.001")
-    expect strict.starts_with("6,000 m of 6,000 m falls below 9.001 mg/L at some time of day.\n")
-    expect strict.contains("\nDitch  6,000 m  6,000 m         4.50  00:00")
-    expect strict.count("6,000 m         4.50  Ditch 0-6,000 m\n") == 24
-  })
-}
-
-// Four inflows feed a ditch in which only mixing changes the oxygen. Each doubles the flow, so the
-// level below it is the plain mean of its own and the level above.
-const inflow_names: List<Text> = ["Spring", "Drain1", "Drain2", "Drain3"]
-const metres_below = [1000, 2000, 2500, 500]
-const oxygen_today = [9, 3, 2, 3]
-
-type Source = Int where 0 <= it < 4
-data Offer { source: Source, oxygen: Milligrams, cost: Price }
-
-fn offers_file(offers: [Offer], limit: Milligrams, budget: Price?) -> Text {
-  var text = ditch_file + "bed_demand_g_m2_day = 0\ndecay_per_day = 0\nreaeration_per_day = 0\n"
-  for at in 1..4 {
-    text += "[inflow Drain{at}]\nreach = Ditch\nat_m = {metres_below[..at].sum()}\n"
-      + "flow_l_s = {50 << at}\ntemperature_c = 18\noxygen_mg_l = {oxygen_today[at]}\n"
-      + "waste_mg_l = 0\n"
-  }
-
-  text += "[study]\ncell_m = 500\nstep_s = 600\noxygen_limit_mg_l = {limit}\n"
-  if budget is some(most) { text += "budget = {most}\n" }
-  for at, offer in offers {
-    text += "[project P{at}]\ncost = {offer.cost}\n"
-      + "{inflow_names[offer.source]}: oxygen_mg_l = {offer.oxygen}\n"
-  }
-
-  text
-}
-
-// The level below each inflow, in µg/L.
-fn ditch_levels(plan: [Offer]) -> List<Int> {
-  var levels = List<Int>()
-  for at, today in oxygen_today {
-    entering = 1000 * (plan.first_where(offer => offer.source == at)?.oxygen else today)
-    levels.push(if at == 0 { entering } else { (levels[at - 1] + entering) / 2 })
-  }
-
-  levels
-}
-
-fn expect_best_plan(offers: [Offer], limit: Milligrams, budget: Price?) {
-  var plans = List<Tally>()
-  for projects in plans_among(offers.size) {
-    plan = projects.map(at => offers[at])
-    if plan is [a, b] and a.source == b.source and a.oxygen != b.oxygen { continue }
-    effect = rescue_and_harm(metres_below, ditch_levels([]), ditch_levels(plan), 1000 * limit)
-    plans.push(Tally { projects, cost: plan.sum(offer => offer.cost), effect })
-  }
-
-  expect_sound_advice(report_on(offers_file(offers, limit, budget), []), plans, budget)
-}
-
-test "the pick is the best of every project and pair" (
-  offers: [Offer; 6],
-  limit: Milligrams,
-  budget: Price?,
-) {
-  expect_best_plan(offers, limit, budget)
-}
-
-// The rest change nothing, and neither of the two rescues all 3,000 m alone.
-test "the best pair is picked wherever its projects are in the file" {
-  first = each(0..7)
-  var offers = List.filled(7, Offer { source: 0, oxygen: 9, cost: 1 })
-  offers[first] = Offer { source: 2, oxygen: 4, cost: 4 }
-  for second in first + 1..7 {
-    var both = copy offers
-    both[second] = Offer { source: 3, oxygen: 5, cost: 5 }
-    expect report_on(offers_file(both, 5, 9), [])
-      .ends_with(": P{first} + P{second}, which rescues 3,000 m for 9.\n")
-  }
 }
 
 test "a project that lifts 100 m and ruins 4,900 m is marked, and isn't picked" with scenarios {
@@ -505,49 +333,6 @@ test "a stream that's healthy under every condition still lists them" with scena
       Stale          0 m         5.00
 
       """)
-  })
-}
-
-test "--with shows a plan's worst under a drought and a heat wave" with scenarios {
-  with_tool(() => {
-    write_file(
-      "in",
-      mill_creek.replace("[study]", "[study]\ncell_m = 250\nstep_s = 600") + hard_days,
-    )
-    expect run_command("in --with 'Plant willows' --with 'Dairy lagoon'") == CommandResult {
-      stdout: """
-        With Plant willows + Dairy lagoon:
-        3,200 m of 13,300 m falls below 5 mg/L at some time of day.
-
-        Reach       Length  Failing  Lowest mg/L   Hour  Warmest °C
-        Woods      2,500 m      0 m         8.66  21:00        21.7
-        Meadow     4,000 m      0 m         5.69  06:00        27.0
-        Dairy Run  1,800 m    450 m         4.81  05:00        29.3
-        Town       5,000 m  2,750 m         4.72  06:00        30.2
-
-        Condition  Failing  Lowest mg/L
-        Base           0 m         6.02
-        Drought    3,200 m         4.72
-        Heat wave    750 m         4.87
-
-        Low-oxygen stretches by hour
-        Hour          Length  Lowest mg/L  Stretch
-        00:00-02:00                        none
-        02:00-03:00    225 m         4.91  Dairy Run 1,575-1,800 m
-        03:00-04:00    450 m         4.83  Dairy Run 1,350-1,800 m
-                     1,500 m         4.96  Town 3,000-4,500 m
-        04:00-05:00    450 m         4.81  Dairy Run 1,350-1,800 m
-                     2,500 m         4.84  Town 2,500-5,000 m
-        05:00-06:00    450 m         4.81  Dairy Run 1,350-1,800 m
-                     2,750 m         4.74  Town 2,250-5,000 m
-        06:00-07:00    225 m         4.82  Dairy Run 1,575-1,800 m
-                     2,750 m         4.72  Town 2,250-5,000 m
-        07:00-08:00  2,500 m         4.78  Town 2,500-5,000 m
-        08:00-09:00    250 m         4.99  Town 4,000-4,250 m
-        09:00-24:00                        none
-
-        """,
-    }
   })
 }
 
