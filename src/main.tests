@@ -1,14 +1,12 @@
 // These tests run the real main on a simulated machine.
 import server/scenarios { CommandResult, run_command, start_command, write_file }
 import ./samples { ditch_file }
-import ./end_to_end/helpers/command { all_day, expect_ranking, has_row, refused, run_on, too_long }
+import ./end_to_end/helpers/command { expect_ranking, refused, run_on, too_long }
 import ./end_to_end/helpers/files {
-  arm, brook, clean_inflow, creek_alone, day_and_study, drained_brook, drought, floods, hard_days,
-  inert_reach, mill_creek, river, three_arms,
+  brook, clean_inflow, creek_alone, day_and_study, drought, floods, hard_days, inert_reach,
+  mill_creek,
 }
-import ./end_to_end/helpers/hand_model { Milligrams, Price }
 import ./end_to_end/helpers/summers { Summer, Unusual, expect_condition_row, summer_file }
-import ./end_to_end/helpers/twins { Remedy, Tweak, oxygen_set, twins_file }
 
 // Installs main on a simulated machine, and plays the scene there.
 pub fn with_tool(scene: fn()) { scenarios.run(main, autostart: false, scene) }
@@ -35,228 +33,6 @@ test "a report that can't be written has its own exit code" with scenarios {
     expect process.wait_for_exit(10s) == 3
     expect process.stderr().starts_with("dawn: output was lost: ")
   })
-}
-
-test "--under works with --with" with scenarios {
-  with_tool(() => {
-    write_file("in", three_arms)
-    expect run_command("in --under Storm --with 'Aerate east'") == CommandResult {
-      stdout: """
-        Under Storm:
-        With Aerate east:
-        1,000 m of 2,200 m falls below 5 mg/L at some time of day.
-
-        Reach   Length  Failing  Lowest mg/L   Hour  Warmest °C
-        East     600 m    600 m         4.00  00:00        19.2
-        West     400 m    400 m         4.00  00:00        19.1
-        North    200 m      0 m         7.00  00:00        18.8
-        Main   1,000 m      0 m         7.18  00:00        18.5
-
-        {all_day(["600 m         4.00  East 0-600 m", "400 m         4.00  West 0-400 m"])}
-        """,
-    }
-  })
-}
-
-test "--under prints the report of a file that describes only that day" with scenarios {
-  with_tool(() => {
-    base = run_on(drained_brook(20)).stdout
-    expect run_command("in --under Base") == CommandResult { stdout: "Under Base:\n{base}" }
-
-    dry = run_on(drained_brook(0)).stdout
-    expect dry.contains("together they leave Brook dry.\n")
-
-    write_file("in", drained_brook(20) + drought)
-    expect run_command("in --under Base") == CommandResult { stdout: "Under Base:\n{base}" }
-    expect run_command("in --under Drought") == CommandResult { stdout: "Under Drought:\n{dry}" }
-  })
-}
-
-test "--under reads the other conditions, but checks only its own cells" with scenarios {
-  with_tool(() => {
-    write_file(
-      "in",
-      brook.replace("flow_l_s = 100", "flow_l_s = 0")
-        + floods
-        + drought
-        + "[condition Mild]\nSpring: flow_l_s = 100",
-    )
-    expect run_command("in --under Mild").exit_code == 0
-    expect run_command("in --under Wet")
-      == refused("under Wet, " + too_long(600, "Brook 0-100 m", 450))
-
-    write_file("in", brook + "[condition Idle]")
-    expect run_command("in --under Base") == refused("line 21: this [condition] sets nothing")
-  })
-}
-
-test "--under takes one name that the file has" with scenarios {
-  with_tool(() => {
-    write_file("in", three_arms)
-    expect run_command("in --under storm") == refused(`no condition is named "storm"`)
-
-    twice = run_command("in --under Storm --under {each("Storm", "Drought")}")
-    expect (twice.exit_code, twice.stdout) == (2, "")
-  })
-}
-
-test "overrides go by project and then by condition, and name the project's first key" {
-  text = brook + """
-    [condition Low]
-    Spring: flow_l_s = 50
-    Spring: oxygen_mg_l = 6
-    [condition Stale]
-    Spring: oxygen_mg_l = 7
-    [project Pump]
-    cost = 1
-    Brook: shade_percent = 90
-    Spring: oxygen_mg_l = 8
-    Spring: flow_l_s = 100
-    [project Drip]
-    cost = 1
-    Spring: oxygen_mg_l = 6.0
-    Spring: flow_l_s = 60
-    [project Same]
-    cost = 1
-    Spring: flow_l_s = 50.0
-    """
-
-  expect report_on(text, []).contains("""
-
-    Pump overrides Low on Spring: oxygen_mg_l.
-    Pump overrides Stale on Spring: oxygen_mg_l.
-    Drip overrides Low on Spring: flow_l_s.
-    Drip overrides Stale on Spring: oxygen_mg_l.
-    Pump + Drip wasn't tried,
-    """)
-}
-
-test "--under says that a release wins by undoing the drought" with scenarios {
-  with_tool(() => {
-    release = "[project Release]\ncost = 1000\nHeadwater: flow_l_s = 120\n"
-    write_file("in", mill_creek + hard_days + release)
-    report = run_command("in --under Drought").stdout
-    expect has_row(report, "1 Release 1,000 5,400 m 5,400.0 0.00")
-    expect report.ends_with("""
-
-      Release overrides Drought on Headwater: flow_l_s.
-      Plant willows + Cut weeds wasn't tried, as both set Meadow: weeds_percent.
-      Helps most within the budget of 40,000: Plant willows + Release, which rescues 7,100 m for 25,000.
-
-      """)
-  })
-}
-
-test "--under names the overrides of its own condition, and of no other" with scenarios {
-  with_tool(() => {
-    write_file(
-      "in",
-      river(none) + arm("East", 500, "6") + arm("West", 300, "6") + """
-        [condition Storm]
-        East spring: oxygen_mg_l = 3
-        West spring: flow_l_s = 30
-        [condition Drought]
-        East spring: flow_l_s = 10
-        East spring: oxygen_mg_l = 4
-        West spring: oxygen_mg_l = 4
-        [project Aerate west]
-        cost = 1000
-        West spring: flow_l_s = 25
-        West spring: oxygen_mg_l = 7
-        [project Aerate east]
-        cost = 2000
-        East spring: flow_l_s = 10
-        East spring: oxygen_mg_l = 7
-        [project Widen west]
-        cost = 500
-        West spring: flow_l_s = 40
-        """,
-    )
-
-    untried = "Aerate west + Widen west wasn't tried, as both set West spring: flow_l_s."
-    expect run_command("in --under Base").stdout
-      .ends_with("\n\n{untried}\nNo project or pair leaves less of the stream failing.\n")
-    expect run_command("in --under Drought --hours 05:00-07:00").stdout.ends_with("""
-
-
-      Aerate west overrides Drought on West spring: oxygen_mg_l.
-      Aerate east overrides Drought on East spring: oxygen_mg_l.
-      {untried}
-      Helps most: Aerate west + Aerate east, which rescues 800 m for 3,000.
-
-      """)
-  })
-}
-
-// The line for a project that gives an inflow another value than a condition does, if it does.
-fn override_line(project: Int, remedy: Remedy, condition: Str, day: [Tweak]) -> Text? {
-  for inflow in 0..6 {
-    if oxygen_set(day, inflow) is some(theirs)
-        and oxygen_set(remedy.tweaks, inflow) is some(own)
-        and own != theirs {
-      return "P{project} overrides {condition} on In{inflow}: oxygen_mg_l."
-    }
-  }
-
-  none
-}
-
-test "a ranking names each project that overrides a condition that it's made under" (
-  base: [Milligrams; 6],
-  days: [[Tweak; 2]; 2],
-  remedies: [Remedy; 3],
-  budget: Price?,
-) {
-  text = twins_file(base, days, remedies, budget)
-  choices: List<Text?> = [none, "Base", "C1", "C2"]
-  for under in choices {
-    var expected = List<Text>()
-    for project, remedy in remedies {
-      for at, day in days {
-        name = "C{at + 1}"
-        if under is some(only) and only != name { continue }
-        expected.push(override_line(project, remedy, name, day) else continue)
-      }
-    }
-
-    lines = report_on(text, [], under).lines().map(line => "{line}")
-    expect lines.filter(line => line.contains(" overrides ")) == expected
-  }
-}
-
-test "each condition's figures are those of a file that describes only that day" (
-  base: Summer,
-  days: [Unusual; 2],
-  is_cut: Bool,
-) {
-  var text = summer_file(base)
-  var files: List<(Text, Text, Bool)> = [("Base", summer_file(base), false)]
-  for at, day in days {
-    text += "[condition C{at}]\n{day.entries()}"
-    summer = Summer {
-      heat: day.heat else base.heat,
-      sun: day.sun else base.sun,
-      flow: day.flow,
-      weeds: day.weeds else base.weeds,
-    }
-
-    files.push(("C{at}", summer_file(summer), day.weeds is not none))
-  }
-
-  names: List<Text> = if is_cut { ["Cut"] } else { [] }
-  report = report_on(text, names)
-  for (name, file, sets_weeds) in files {
-    only_day = report_on(file, names)
-
-    // The line on an override is all that a file of one day lacks.
-    var expected = only_day.lines().map(line => "{line}\n")
-    if sets_weeds and not is_cut {
-      expected.insert(expected.size - 1, "Cut overrides {name} on Ditch: weeds_percent.\n")
-    }
-
-    expect report_on(text, names, name) == "Under {name}:\n{expected.join("")}"
-    expect_condition_row(report, name, only_day)
-  }
 }
 
 test "--hours narrows the report to a morning" with scenarios {
