@@ -58,3 +58,56 @@ test "a file that's pasted from a mail is read as it looks" with scenarios {
     expect_ranking(stream, projects, ranking)
   })
 }
+
+test "a file may have a byte-order mark and CR LF, as Notepad saves it" with scenarios {
+  with_tool(() => {
+    text = """
+      [day]
+      sunrise = 5:30
+      sunset = 20:45
+      air_low_c = 12
+      air_high_c = 29
+      noon_sun_w_m2 = 1000
+      elevation_m = 1800
+      [study]
+      cell_m = 500
+      step_s = 900
+      [reach Flats]
+      length_m = 6000
+      width_m = 3
+      depth_m = 0.4
+      weeds_percent = 50
+      decay_per_day = 2
+      [inflow Headwater]
+      reach = Flats
+      flow_l_s = 60
+      temperature_c = 15
+      oxygen_mg_l = 8
+      waste_mg_l = 1
+      [inflow Cannery]
+      reach = Flats
+      at_m = 1000
+      flow_l_s = 5
+      temperature_c = 30
+      oxygen_mg_l = 0
+      waste_mg_l = 600
+
+      """
+    write_file("in", "\u{feff}" + text.replace("\n", "\r\n"))
+    expect run_command("in --hours 03:00-06:00") == CommandResult {
+      stdout: """
+        5,000 m of 6,000 m falls below 5 mg/L between 03:00 and 06:00.
+
+        Reach   Length  Failing  Lowest mg/L   Hour  Warmest °C
+        Flats  6,000 m  5,000 m         0.00  03:00        31.1
+
+        Low-oxygen stretches by hour
+        Hour          Length  Lowest mg/L  Stretch
+        03:00-04:00  5,000 m         0.00  Flats 1,000-6,000 m
+        04:00-05:00  5,000 m         0.00  Flats 1,000-6,000 m
+        05:00-06:00  5,000 m         0.00  Flats 1,000-6,000 m
+
+        """,
+    }
+  })
+}

@@ -3,8 +3,8 @@ import server/scenarios { CommandResult }
 import ../hours { Hour }
 import ../main { with_tool }
 import ../samples { ditch_file }
-import ./helpers/command { run_on }
-import ./helpers/files { slough }
+import ./helpers/command { all_day, run_on }
+import ./helpers/files { clean_inflow, day_and_study, inert_reach, quarry, slough }
 
 test "a weedy ditch fails only around dawn" with scenarios {
   with_tool(() => {
@@ -60,5 +60,52 @@ test "short cells find the bad dawn in a slow, weedy reach" with scenarios {
 
         """,
     }
+  })
+}
+
+test "a stretch that forks is one, and a healthy cell parts it from the next" with scenarios {
+  with_tool(() => {
+    text = day_and_study(none)
+      + "oxygen_limit_mg_l = 6.5\n"
+      + inert_reach("Main", 300)
+      + inert_reach("Left", 250, into: "Main")
+      + inert_reach("Right", 200, into: "Main")
+      + clean_inflow("Left spring", "Left", 20, "8")
+      + clean_inflow("Drain", "Left", 20, "4", at: 100)
+      + clean_inflow("Right spring", "Right", 40, "6.2")
+      + clean_inflow("Seep", "Main", 80, "6.9", at: 150)
+      + clean_inflow("Pipe", "Main", 40, "5", at: 299)
+    stretches: List<Text> = [
+      "467 m         6.00  Left 83-250 m + Right 0-200 m + Main 0-100 m",
+      "100 m         6.20  Main 200-300 m",
+    ]
+
+    expect run_on(text) == CommandResult {
+      stdout: """
+        567 m of 750 m falls below 6.5 mg/L at some time of day.
+
+        Reach  Length  Failing  Lowest mg/L   Hour  Warmest °C
+        Left    250 m    167 m         6.00  00:00        18.6
+        Right   200 m    200 m         6.20  00:00        18.5
+        Main    300 m    200 m         6.10  00:00        18.6
+
+        {all_day(stretches)}
+        """,
+    }
+  })
+}
+
+test "a quarry that would take over a century to settle is reported" with scenarios {
+  with_tool(() => {
+    expect run_on(quarry(metres_across: 100, depth: 10, bed_demand: "0.002", flow: "0.1"))
+      == CommandResult {
+        stdout: """
+          None of the 100 m falls below 5 mg/L.
+
+          Reach   Length  Failing  Lowest mg/L   Hour  Warmest °C
+          Quarry   100 m      0 m         6.68  00:00        20.0
+
+          """,
+      }
   })
 }

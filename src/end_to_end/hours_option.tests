@@ -254,6 +254,7 @@ test "hours that can't be read are blamed on --hours, before the file is read" w
       "none --hours 08:30-10:00",
       "none --hours ''",
       "none --hours 08:00 10:00",
+      "none --hours 08:00 - 10:00",
       "none --hours=08:00 - 10:00",
       "--hours none",
     )

@@ -1,8 +1,10 @@
 // How projects and pairs are ranked, and which is picked. harm.tests has the plans that do harm.
 import server/scenarios { CommandResult }
+import ../hours { Hour }
 import ../main { report_on, with_tool }
 import ../samples { ditch_file, drained_file }
-import ./helpers/command { run_on }
+import ./helpers/command { all_day, run_on }
+import ./helpers/files { arm, clean_inflow, day_and_study, inert_reach }
 import ./helpers/hand_model {
   Milligrams, Price, Tally, expect_sound_advice, plans_among, rescue_and_harm,
 }
@@ -143,4 +145,78 @@ test "the best pair is picked wherever its projects are in the file" {
     expect report_on(offers_file(both, 5, 9), [])
       .ends_with(": P{first} + P{second}, which rescues 3,000 m for 9.\n")
   }
+}
+
+test "free comes first and harm last, and only the best five pairs are listed" with scenarios {
+  with_tool(() => {
+    stream = day_and_study(5000).replace("step_s = 600", "step_s = 300")
+      + inert_reach("Main", 100)
+      + clean_inflow("River", "Main", 400, "9")
+      + arm("Ash", 100, "4")
+      + arm("Birch", 200, "4")
+      + arm("Cedar", 400, "4")
+      + arm("Elm", 900, "4")
+      + arm("Fir", 300, "8")
+    projects = """
+      [project Spoil]
+      cost = 100
+      Fir spring: oxygen_mg_l = 3
+      [project Idle]
+      cost = 200
+      River: oxygen_mg_l = 9.5
+      [project Small]
+      cost = 1000
+      Birch spring: oxygen_mg_l = 6
+      [project Large]
+      cost = 2000
+      Cedar spring: oxygen_mg_l = 6
+      [project Dear]
+      cost = 6000
+      Elm spring: oxygen_mg_l = 6
+      [project Volunteers]
+      cost = 0
+      Ash spring: oxygen_mg_l = 6
+      """
+    stretches: List<Text> = [
+      "100 m         4.00  Ash 0-100 m",
+      "200 m         4.00  Birch 0-200 m",
+      "400 m         4.00  Cedar 0-400 m",
+      "900 m         4.00  Elm 0-900 m",
+    ]
+
+    expect run_on(stream + projects) == CommandResult {
+      stdout: """
+        1,600 m of 2,000 m falls below 5 mg/L at some time of day.
+
+        Reach  Length  Failing  Lowest mg/L   Hour  Warmest °C
+        Ash     100 m    100 m         4.00  00:00        18.7
+        Birch   200 m    200 m         4.00  00:00        19.0
+        Cedar   400 m    400 m         4.00  00:00        19.2
+        Elm     900 m    900 m         4.00  00:00        19.4
+        Fir     300 m      0 m         8.00  00:00        19.1
+        Main    100 m      0 m         8.53  00:00        18.1
+
+        {all_day(stretches)}
+        Projects, by stream rescued for the money (judged by the daily low)
+           Project      Cost  Rescued  m per 1,000  Lowest mg/L
+        1  Volunteers      0    100 m         free         4.00
+        2  Large       2,000    400 m        200.0         4.00
+        3  Small       1,000    200 m        200.0         4.00
+        4  Dear        6,000    900 m        150.0         4.00  over budget
+        5  Idle          200      0 m            -         4.00
+        6  Spoil         100   -300 m            -         3.00  makes 300 m fail that passes now
+
+        Pairs, by stream rescued (best 5 of 10 tried)
+           Project              Cost  Rescued  m per 1,000  Lowest mg/L
+        1  Small + Large       3,000    600 m        200.0         4.00
+        2  Large + Volunteers  2,000    500 m        250.0         4.00
+        3  Idle + Large        2,200    400 m        181.8         4.00
+        4  Small + Volunteers  1,000    300 m        300.0         4.00
+        5  Idle + Small        1,200    200 m        166.7         4.00
+
+        Helps most within the budget of 5,000: Small + Large, which rescues 600 m for 3,000.
+
+        """,
+    }
+  })
 }

@@ -1,9 +1,9 @@
-// Runs that are refused for a dry cell or a long step, and the step that is advised.
+// Runs that are refused for a dry cell, a still one or a long step, and the step that's advised.
 import server/scenarios { run_command, write_file }
 import ../main { report_on, with_tool }
 import ../samples { ditch_file }
 import ./helpers/command { refused, run_on, too_long }
-import ./helpers/files { brook, clean_inflow, drought, floods }
+import ./helpers/files { brook, clean_inflow, drought, floods, quarry, stale_brook }
 import ./helpers/hand_model { Notch, Price }
 
 // A project that changes how fast the water crosses the ditch.
@@ -99,4 +99,21 @@ test "the advised step is the longest that gets a report" (all_works: [Works; 4]
 
 test "the advised step suits every condition and plan" (all_works: [Works; 2], days: [Works; 2]) {
   expect_longest_step(all_works, days, none)
+}
+
+test "a project that dries the stream is refused, even if it's over budget" with scenarios {
+  with_tool(() => {
+    expect run_on(stale_brook + "[project Cap]\ncost = 9000\nSpring: flow_l_s = 0\n")
+      == refused("with Cap, Brook 0-100 m is dry, as no inflow or reach feeds it")
+  })
+}
+
+test "a plan that leaves water too still to settle is refused" with scenarios {
+  with_tool(() => {
+    abyss = quarry(metres_across: 1000, depth: 1000, bed_demand: "0.001", flow: "0.5")
+    write_file("in", abyss + "[project Dam]\ncost = 1\nSeep: flow_l_s = 0.001\n")
+    expect run_command("in --with Dam") == refused(
+      "with Dam, Quarry 0-1,000 m is too still to settle into a daily cycle in 100 years"
+    )
+  })
 }

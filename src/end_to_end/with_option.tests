@@ -4,7 +4,7 @@ import ../hours { Hour }
 import ../main { with_tool }
 import ../samples { ditch_file }
 import ./helpers/command { refused, run_on, too_long }
-import ./helpers/files { hard_days, mill_creek }
+import ./helpers/files { hard_days, mill_creek, stale_brook }
 
 test "--with shows the stream after the projects that it names" with scenarios {
   with_tool(() => {
@@ -80,5 +80,21 @@ test "--with shows a plan's worst under a drought and a heat wave" with scenario
 
         """,
     }
+  })
+}
+
+test "--with refuses three projects if the first and the last set the same key" with scenarios {
+  with_tool(() => {
+    projects = """
+      [project Widen]
+      cost = 100
+      Brook: width_m = 5
+      [project Cascade]
+      cost = 300
+      Spring: oxygen_mg_l = 7
+      """
+    write_file("in", stale_brook + projects)
+    expect run_command("in --with Aerate --with Widen --with Cascade")
+      == refused("Aerate and Cascade both set Spring: oxygen_mg_l")
   })
 }

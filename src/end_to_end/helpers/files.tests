@@ -20,9 +20,10 @@ pub fn inert_reach(name: Str, metres: Int, into: Str? = none) -> Text {
     + if into is some(below) { "into = {below}\n" } else { "" }
 }
 
-pub fn clean_inflow(name: Str, reach: Str, flow: Int, oxygen: Str) -> Text {
+pub fn clean_inflow(name: Str, reach: Str, flow: Int, oxygen: Str, at: Int? = none) -> Text {
   "[inflow {name}]\nreach = {reach}\nflow_l_s = {flow}\ntemperature_c = 18\n"
     + "oxygen_mg_l = {oxygen}\nwaste_mg_l = 0\n"
+    + if at is some(metres) { "at_m = {metres}\n" } else { "" }
 }
 
 // Arms flow into a river that's too large for them to make it fail.
@@ -74,4 +75,38 @@ pub fn drained_brook(spring_flow: Int) -> Text {
     + clean_inflow("Spring", "Brook", spring_flow, "8")
     + "[project Close A]\ncost = 1000\nDrain A: flow_l_s = 0\n"
     + "[project Close B]\ncost = 2000\nDrain B: flow_l_s = 0\n"
+}
+
+// All of this brook fails, and its one project rescues it.
+pub const stale_brook = day_and_study(500)
+  + inert_reach("Brook", 400)
+  + clean_inflow("Spring", "Brook", 100, "4")
+  + "[project Aerate]\ncost = 400\nSpring: oxygen_mg_l = 6\n"
+
+// A square pit of one cell at a steady 20 °C, with no air. Only its bed uses its oxygen.
+pub fn quarry(metres_across: Int, depth: Int, bed_demand: Str, flow: Str) -> Text {
+  """
+    [day]
+    sunrise = 06:00
+    sunset = 20:00
+    air_low_c = 20
+    air_high_c = 20
+    [study]
+    cell_m = 1000
+    step_s = 3600
+    [reach Quarry]
+    length_m = {metres_across}
+    width_m = {metres_across}
+    depth_m = {depth}
+    shade_percent = 100
+    bed_demand_g_m2_day = {bed_demand}
+    reaeration_per_day = 0
+    [inflow Seep]
+    reach = Quarry
+    flow_l_s = {flow}
+    temperature_c = 20
+    oxygen_mg_l = 9
+    waste_mg_l = 0
+
+    """
 }
