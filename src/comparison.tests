@@ -1,4 +1,4 @@
-import ./samples { drained_file }
+import ./samples { drained_file, score }
 import ./study_file { read_study }
 
 fn project(name: Str, cost: Int, change: Str) -> Text {
@@ -10,18 +10,14 @@ fn compared(text: Str) -> Comparison {
   compare(study, study.run([]))
 }
 
-fn score(name: Str, cost: Int, gained: Int, lost: Int, lowest: Int) -> Score {
-  Score { name, cost, gained, lost, worsened: 0, lowest }
-}
-
 test "two projects can rescue together what neither does alone" {
   found = compared(
     drained_file
       + project("A", 10, "Drain: oxygen_mg_l = 0.6")
       + project("B", 20, "Spring: oxygen_mg_l = 9.4")
   )
-  expect found.singles == [score("A", 10, 0, 0, 4800), score("B", 20, 0, 0, 4700)]
-  expect found.pairs == [score("A + B", 30, 2000, 0, 5000)]
+  expect found.singles == [score("A", 10, lowest: 4800), score("B", 20, lowest: 4700)]
+  expect found.pairs == [score("A + B", 30, gained: 2000, lowest: 5000)]
 }
 
 test "water that both projects rescue is counted once" {
@@ -30,14 +26,15 @@ test "water that both projects rescue is counted once" {
       + project("A", 10, "Drain: oxygen_mg_l = 3")
       + project("B", 20, "Drain: flow_l_s = 50")
   )
-  expect found.singles == [score("A", 10, 2000, 0, 6000), score("B", 20, 2000, 0, 6000)]
-  expect found.pairs == [score("A + B", 30, 2000, 0, 7000)]
+  expect found.singles
+    == [score("A", 10, gained: 2000, lowest: 6000), score("B", 20, gained: 2000, lowest: 6000)]
+  expect found.pairs == [score("A + B", 30, gained: 2000, lowest: 7000)]
 }
 
 test "water that a project spoils counts against it" {
   found =
     compared(drained_file + project("A", 10, "Drain: oxygen_mg_l = 9\nSpring: oxygen_mg_l = 4"))
-  expect found.singles == [score("A", 10, 2000, 4000, 4000)]
+  expect found.singles == [score("A", 10, gained: 2000, lost: 4000, lowest: 4000)]
 }
 
 test "weeds that lift every cell over the limit in the afternoon rescue nothing" {
@@ -106,10 +103,10 @@ test "a project's value stands over a condition's, and the rest of the condition
       + "[condition Stale]\nSpring: oxygen_mg_l = 6\nDrain: oxygen_mg_l = 1"
   )
 
-  (a, b) = (score("A", 10, 0, 0, 4500), score("B", 20, 2000, 0, 5500))
+  (a, b) = (score("A", 10, lowest: 4500), score("B", 20, gained: 2000, lowest: 5500))
   expect found.singles == [
-    Score { ..a, alone: [score("A", 10, 2000, 0, 6000), a] },
-    Score { ..b, alone: [score("B", 20, 2000, 0, 7000), b] },
+    Score { ..a, alone: [score("A", 10, gained: 2000, lowest: 6000), a] },
+    Score { ..b, alone: [score("B", 20, gained: 2000, lowest: 7000), b] },
   ]
 }
 
@@ -119,6 +116,6 @@ test "healthy water that a plan spoils under just one condition is lost" {
       + project("A", 10, "Spring: oxygen_mg_l = 7")
       + "[condition Spill]\nDrain: oxygen_mg_l = 1"
   )
-  spoilt = score("A", 10, 0, 2000, 4000)
-  expect found.singles == [Score { ..spoilt, alone: [score("A", 10, 0, 0, 5000), spoilt] }]
+  spoilt = score("A", 10, lost: 2000, lowest: 4000)
+  expect found.singles == [Score { ..spoilt, alone: [score("A", 10, lowest: 5000), spoilt] }]
 }

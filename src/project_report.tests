@@ -1,8 +1,5 @@
 import ./comparison { Clash }
-
-fn score(name: Str, cost: Money, gained: Size, lost: Size = 0, worsened: Size = 0) -> Score {
-  Score { name, cost, gained, lost, worsened, lowest: 4250 }
-}
+import ./samples { score }
 
 test "projects are ranked, and the best that the budget reaches is named" {
   comparison = Comparison {

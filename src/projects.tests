@@ -1,13 +1,8 @@
-import ./samples { ditch_file }
+import ./samples { ditch_file, mistake_in }
 import ./study_file { read_study }
 
 fn project(changes: Str) -> Project {
   read_study("{ditch_file}[project P]\ncost = 5\n{changes}").projects[0]
-}
-
-fn mistake_in(text: Str) -> Text {
-  _ = read_study(ditch_file + text) catch e { return "{e.line else 0}: {e.message}" }
-  "none"
 }
 
 test "projects leave the stream as if its file had their values" {
@@ -27,19 +22,24 @@ test "projects clash only if they set the same thing differently" {
 }
 
 test "a project that makes no sense is refused" {
-  expect mistake_in("[project P]\ncost = 5") == "16: this [project] changes nothing"
-  expect mistake_in("[project P]\nDitch: depth_m = 1") == "16: this [project] needs cost"
-  expect mistake_in("[project P]\ndepth_m = 1").starts_with("17: expected cost, or a change")
-  expect mistake_in("[project P]\nPond: depth_m = 1") == `17: no reach or inflow is named "Pond"`
-  expect mistake_in("[project P]\nDitch: length_m = 1")
+  expect mistake_in(ditch_file + "[project P]\ncost = 5") == "16: this [project] changes nothing"
+  expect mistake_in(ditch_file + "[project P]\nDitch: depth_m = 1")
+    == "16: this [project] needs cost"
+  expect mistake_in(ditch_file + "[project P]\ndepth_m = 1")
+    .starts_with("17: expected cost, or a change")
+  expect mistake_in(ditch_file + "[project P]\nPond: depth_m = 1")
+    == `17: no reach or inflow is named "Pond"`
+  expect mistake_in(ditch_file + "[project P]\nDitch: length_m = 1")
     == "17: a project can't set length_m for Ditch"
-  expect mistake_in("[project P]\nSpring: at_m = 1") == "17: a project can't set at_m for Spring"
-  expect mistake_in("[project P]\nDitch: shade_percent = 101")
+  expect mistake_in(ditch_file + "[project P]\nSpring: at_m = 1")
+    == "17: a project can't set at_m for Spring"
+  expect mistake_in(ditch_file + "[project P]\nDitch: shade_percent = 101")
     == "17: shade_percent must be a number from 0 to 100"
-  expect mistake_in("[project P]\nDitch: depth_m = 1\nDitch:depth_m = 2")
+  expect mistake_in(ditch_file + "[project P]\nDitch: depth_m = 1\nDitch:depth_m = 2")
     == "18: Ditch: depth_m was already given"
-  expect mistake_in("[project P]\n[project P]") == "17: the name P was already used on line 16"
-  expect mistake_in("[project P]\nDitch: depth_m = 1\ncost = -1")
+  expect mistake_in(ditch_file + "[project P]\n[project P]")
+    == "17: the name P was already used on line 16"
+  expect mistake_in(ditch_file + "[project P]\nDitch: depth_m = 1\ncost = -1")
     == "18: cost must be a whole number from 0 to 1000000000000"
 }
 
@@ -57,9 +57,11 @@ test "a name that would turn a project's change into a comment is refused" {
     Ditch: shade_percent = 10
     """
 
-  expect mistake_in(text) == "16: this name can't begin with # or [, or end with a lone #"
+  expect mistake_in(ditch_file + text)
+    == "16: this name can't begin with # or [, or end with a lone #"
 }
 
 test "a project's own name may begin with #" {
-  expect mistake_in("[project #1 choice]\ncost = 5\nDitch: shade_percent = 10") == "none"
+  expect mistake_in(ditch_file + "[project #1 choice]\ncost = 5\nDitch: shade_percent = 10")
+    == "none"
 }

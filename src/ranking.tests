@@ -1,11 +1,7 @@
 import ./grid { cut }
 import ./lows { Lows }
-import ./samples { clean, fork }
+import ./samples { clean, fork, score }
 import ./water { Water }
-
-fn score(name: Str, rescued: Int, cost: Money, worsened: Size = 0) -> Score {
-  Score { name, cost, gained: max(rescued, 0), lost: max(-rescued, 0), worsened, lowest: 0 }
-}
 
 fn names(scores: [Score]) -> Text { scores.map(found => found.name).join(" ") }
 
@@ -69,14 +65,14 @@ test "harm under any one condition makes a failing cell worse, and counts once" 
 
 test "free comes first, a tie goes to the larger rescue, and harm comes last" {
   scores = [
-    score("harmful", -900, 1_000_000),
-    score("idle", 0, 5),
-    score("small", 100, 1000),
-    score("large", 200, 2000),
-    score("thrifty", 50, 100),
-    score("free", 1, 0),
-    score("careless", -10, 0),
-    score("twin", 100, 1000),
+    score("harmful", 1_000_000, lost: 900),
+    score("idle", 5),
+    score("small", 1000, gained: 100),
+    score("large", 2000, gained: 200),
+    score("thrifty", 100, gained: 50),
+    score("free", 0, gained: 1),
+    score("careless", 0, lost: 10),
+    score("twin", 1000, gained: 100),
   ]
 
   expect names(by_value(scores)) == "free thrifty large small twin idle careless harmful"
@@ -86,10 +82,10 @@ test "free comes first, a tie goes to the larger rescue, and harm comes last" {
 
 test "the best buy is the largest rescue that the budget reaches" {
   scores = [
-    score("dear", 900, 101),
-    score("padded", 500, 100),
-    score("lean", 500, 90),
-    score("idle", 0, 1),
+    score("dear", 101, gained: 900),
+    score("padded", 100, gained: 500),
+    score("lean", 90, gained: 500),
+    score("idle", 1),
   ]
   expect best_buy(scores, none)?.name == "dear"
   expect best_buy(scores, 100)?.name == "lean"
@@ -98,14 +94,14 @@ test "the best buy is the largest rescue that the budget reaches" {
 }
 
 test "water that's made worse changes the pick, but not the order" {
-  scores = [score("rough", 900, 10, worsened: 401), score("gentle", 500, 10)]
+  scores = [score("rough", 10, gained: 900, worsened: 401), score("gentle", 10, gained: 500)]
   expect best_buy(scores, none)?.name == "gentle"
   expect names(by_value(scores)) == "rough gentle"
   expect names(by_rescue(scores)) == "rough gentle"
 }
 
 test "of plans with the same benefit and cost, the first is picked" {
-  scores = [score("small", 500, 10), score("large", 900, 10, worsened: 400)]
+  scores = [score("small", 10, gained: 500), score("large", 10, gained: 900, worsened: 400)]
   expect best_buy(scores, none)?.name == "small"
   expect best_buy(scores.reversed(), none)?.name == "large"
 }

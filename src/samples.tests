@@ -1,5 +1,8 @@
-// Streams that several modules' tests share.
+// Samples and helpers that several modules' tests share.
+import ./lows { Level, Lows }
+import ./ranking { Money, Score }
 import ./stream { Flow, Inflow, Metres, Reach, Stream }
+import ./study_file { read_study }
 import ./water { Water }
 import ./weather { Weather }
 
@@ -62,3 +65,27 @@ pub const drained_file = ditch_file + """
   step_s = 600
 
   """
+
+// A cell at 9 mg/L, apart from one hour.
+pub fn dipping(hour: Int, level: Level, warmest: F64 = 20.0) -> Lows {
+  hourly = List<Level>.filled_by(24, each_hour => if each_hour == hour { level } else { 9000 })
+  Lows { daily: level, hourly, warmest }
+}
+
+pub fn score(
+  name: Str,
+  cost: Money,
+  gained: Size = 0,
+  lost: Size = 0,
+  worsened: Size = 0,
+  lowest: Level = 4250,
+) -> Score {
+  Score { name, cost, gained, lost, worsened, lowest }
+}
+
+// Returns why a file is refused, or "none". A mistake in reading it comes after its line, or 0.
+pub fn mistake_in(text: Str) -> Text {
+  study = read_study(text) catch e { return "{e.line else 0}: {e.message}" }
+  _ = study.run([]) catch e { return e.message }
+  "none"
+}

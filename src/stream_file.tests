@@ -1,3 +1,4 @@
+import ./samples { mistake_in }
 import ./sections { read_sections }
 
 // Five lines, or four at the mouth.
@@ -8,12 +9,10 @@ fn reach(name: Str, into: Str = "") -> Text {
 
 const pipe = "[inflow Pipe]\nflow_l_s = 1.5\ntemperature_c = 21\noxygen_mg_l = 2\nwaste_mg_l = 80\n"
 
-fn stream_of(text: Str) -> Stream { read_stream(read_sections(text)) }
+// This goes last in a file, so that the stream's lines are counted from 1.
+const day = "\n[day]\nsunrise = 06:00\nsunset = 20:00\nair_low_c = 15\nair_high_c = 30\n"
 
-fn mistake_in(text: Str) -> Text {
-  _ = stream_of(text) catch e { return "{e.line else 0}: {e.message}" }
-  "none"
-}
+fn stream_of(text: Str) -> Stream { read_stream(read_sections(text)) }
 
 test "every key lands in its own field" {
   text = reach("A")
@@ -55,22 +54,22 @@ test "reaches may be listed in any order" (order: [u8; 5]) {
 }
 
 test "a stream that doesn't hang together is refused" {
-  expect mistake_in("") == "0: there is no [reach]"
-  expect mistake_in(reach("A", "Z")) == `5: no reach is named "Z"`
-  expect mistake_in(reach("A", "A")) == "1: the water from A flows back into it"
-  expect mistake_in(reach("A", "B") + reach("B", "C") + reach("C", "B") + reach("D"))
+  expect mistake_in(day) == "0: there is no [reach]"
+  expect mistake_in(reach("A", "Z") + day) == `5: no reach is named "Z"`
+  expect mistake_in(reach("A", "A") + day) == "1: the water from A flows back into it"
+  expect mistake_in(reach("A", "B") + reach("B", "C") + reach("C", "B") + reach("D") + day)
     == "6: the water from B flows back into it"
-  expect mistake_in(reach("A") + reach("B"))
+  expect mistake_in(reach("A") + reach("B") + day)
     == "1: A and B both lack into, but a stream has one mouth"
-  expect mistake_in(reach("Pipe") + pipe) == "5: the name Pipe was already used on line 1"
-  expect mistake_in(reach("")) == "1: this [reach] needs a name"
+  expect mistake_in(reach("Pipe") + pipe + day) == "5: the name Pipe was already used on line 1"
+  expect mistake_in(reach("") + day) == "1: this [reach] needs a name"
 }
 
 test "a missing, misspelled or misplaced value is refused" {
-  expect mistake_in("[reach A]\nlength_m = 5\nwidth_m = 1") == "1: this [reach] needs depth_m"
-  expect mistake_in(reach("A") + "shade = 5") == "5: [reach] has no key shade"
-  expect mistake_in(reach("A") + "[inflow B]\nreach = A") == "5: this [inflow] needs flow_l_s"
-  expect mistake_in(reach("A") + "{pipe}reach = A\nbod = 5") == "11: [inflow] has no key bod"
-  expect mistake_in(reach("A") + "{pipe}reach = A\nat_m = 900")
+  expect mistake_in("[reach A]\nlength_m = 5\nwidth_m = 1" + day) == "1: this [reach] needs depth_m"
+  expect mistake_in(reach("A") + "shade = 5" + day) == "5: [reach] has no key shade"
+  expect mistake_in(reach("A") + "[inflow B]\nreach = A" + day) == "5: this [inflow] needs flow_l_s"
+  expect mistake_in(reach("A") + "{pipe}reach = A\nbod = 5" + day) == "11: [inflow] has no key bod"
+  expect mistake_in(reach("A") + "{pipe}reach = A\nat_m = 900" + day)
     == "11: at_m must be a whole number from 0 to 899"
 }

@@ -1,12 +1,6 @@
 import ./conditions { base_condition }
 import ./grid { cut }
-import ./samples { august, fork }
-
-// A cell at 9 mg/L, apart from one hour.
-fn dipping(hour: Int, level: Level) -> Lows {
-  hourly = List<Level>.filled_by(24, each_hour => if each_hour == hour { level } else { 9000 })
-  Lows { daily: level, hourly, warmest: 20.0 }
-}
+import ./samples { august, dipping, fork }
 
 test "stretches are listed by hour, and named by the reaches that they run through" {
   fine = dipping(0, 9000)

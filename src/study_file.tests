@@ -1,11 +1,5 @@
 import ./projects { stream_after }
-import ./samples { august, ditch_file }
-
-fn mistake_in(text: Str) -> Text {
-  study = read_study(text) catch e { return "{e.line else 0}: {e.message}" }
-  _ = study.run([]) catch e { return e.message }
-  "none"
-}
+import ./samples { august, ditch_file, mistake_in }
 
 test "the day and the options are read, or take their defaults" {
   plain = read_study(ditch_file)
