@@ -5,14 +5,12 @@
 // it takes about two days for each cell, however long water takes to travel the stream. A pond or a
 // lagoon could take decades, so the start of its cycle is searched for.
 import ./balance { balance_point }
+import ./cell_days { CellDays, is_settled, tolerance }
 import ./grid { Cell, Grid, flow_into, flows_add_up }
 import ./rates { Rates }
 import ./stream { Flow, Stream }
 import ./water { Share, Water, is_weighted_mean, max_celsius, max_oxygen, max_waste }
-import ./weather { Sky, Weather, seconds_per_day }
-
-// A cell has settled when a whole day changes it by no more than this, in °C and mg/L.
-const tolerance = 1e-7
+import ./weather { Weather, seconds_per_day }
 
 // A search for a cell's cycle costs about this many days, so it isn't begun any sooner.
 const days_before_search = 50
@@ -21,7 +19,11 @@ const days_before_search = 50
 // search could end far from the cycle. Such a cell can only be waited for.
 const least_searched_share = 1e-11
 
+// The end of a wait is only estimated, so the water gets this many more days to settle from there.
+const max_days_past_estimate = 50
+
 pub const max_years = 100
+const longest_wait = max_years * 365  // days
 
 // A cell whose water is too nearly still to search, and is changing after `max_years`.
 pub data Unsettled { cell: Cell }
@@ -60,21 +62,10 @@ fn add_supply(edit arriving: Map<Size, Supply>, cell: Size, take supply: Supply)
   arriving[cell] = if arriving.get(cell) is some(earlier) { earlier.joined(supply) } else { supply }
 }
 
-fn is_settled(before: Water, after: Water) -> Bool {
-  (after.temperature - before.temperature).abs() <= tolerance
-    and (after.oxygen - before.oxygen).abs() <= tolerance
-    and (after.waste - before.waste).abs() <= tolerance
-}
-
 spec fn is_within(a: Water, b: Water, gap: F64) -> Bool {
   (a.temperature - b.temperature).abs() <= gap
     and (a.oxygen - b.oxygen).abs() <= gap
     and (a.waste - b.waste).abs() <= gap
-}
-
-// Nearly all of a run is spent here, so this and `Rates.exchange` are inlined.
-inline fn stepped(water: Water, incoming: Water, flushed: Share, rates: Rates, sky: Sky) -> Water {
-  water.mixed_with(incoming, flushed).after(rates.exchange(sky, water.temperature))
 }
 
 // Returns the water at midnight that a day leaves as it was, beginning the search at `start`.
@@ -82,22 +73,23 @@ inline fn stepped(water: Water, incoming: Water, flushed: Share, rates: Rates, s
 // A day draws any two waters closer, so there's just one. Warmth depends on nothing else, and is
 // found first. Oxygen and waste depend on each other, so each waste that's tried gets the oxygen
 // that's in balance with it.
-fn cycle_start(start: Water, day_after: fn(Water) -> Water) -> Water {
+fn cycle_start(edit cell: CellDays, start: Water) -> Water {
   temperature = balance_point(start.temperature, max_celsius, tried => {
-    day_after(Water { ..start, temperature: tried }).temperature - tried
+    cell.day_after(Water { ..start, temperature: tried }).temperature - tried
   })
 
   warmed = Water { ..start, temperature }
   waste = balance_point(start.waste, max_waste, tried => {
-    day_after(with_balanced_oxygen(Water { ..warmed, waste: tried }, day_after)).waste - tried
+    balanced = with_balanced_oxygen(edit cell, Water { ..warmed, waste: tried })
+    cell.day_after(balanced).waste - tried
   })
 
-  with_balanced_oxygen(Water { ..warmed, waste }, day_after)
+  with_balanced_oxygen(edit cell, Water { ..warmed, waste })
 }
 
-fn with_balanced_oxygen(water: Water, day_after: fn(Water) -> Water) -> Water {
+fn with_balanced_oxygen(edit cell: CellDays, water: Water) -> Water {
   oxygen = balance_point(water.oxygen, max_oxygen, tried => {
-    day_after(Water { ..water, oxygen: tried }).oxygen - tried
+    cell.day_after(Water { ..water, oxygen: tried }).oxygen - tried
   })
 
   Water { ..water, oxygen }
@@ -121,20 +113,15 @@ fn moved(water: Water, gap: Gap) -> Water {
 
 // Estimates where repeating the day from `start` would settle, or returns none if that would take
 // more than `max_days`. Each day is taken to act in proportion to the gap from the exact `cycle`.
-fn end_of_waiting(
-  start: Water,
-  cycle: Water,
-  max_days: Int,
-  day_after: fn(Water) -> Water,
-) -> Water? {
+fn end_of_waiting(edit cell: CellDays, start: Water, cycle: Water, max_days: Int) -> Water? {
   // What a day makes of a gap of 1 in each part. A nudge is large enough to outweigh rounding, and
   // stays in range.
-  unmoved = day_after(cycle)
+  unmoved = cell.day_after(cycle)
   var effects = List<List<F64>>()
   for part, value in [cycle.temperature, cycle.oxygen, cycle.waste] {
     var nudge = [0.0; 3]
     nudge[part] = if value > 1.0 { -1e-4 * value } else { 1e-4 }
-    left = gap_between(day_after(moved(cycle, nudge)), unmoved)
+    left = gap_between(cell.day_after(moved(cycle, nudge)), unmoved)
     effects.push(left.map(amount => amount / nudge[part]))
   }
 
@@ -154,12 +141,12 @@ fn end_of_waiting(
 
 // Returns the settled water at midnight that waiting from `start` leads to. Waiting stops a hair
 // short of the exact cycle, which is enough to tip a rounded figure, so this stops there too. It
-// returns the exact cycle if the wait would be over `max_years`, or if its end can't be estimated.
-fn skip_waiting(start: Water, day_after: fn(Water) -> Water) -> Water {
-  cycle = cycle_start(start, day_after)
-  var water = end_of_waiting(start, cycle, max_years * 365, day_after) else return cycle
-  for _ in 0..days_before_search {
-    next = day_after(water)
+// returns the exact cycle if the wait would be over `max_days`, or if its end can't be estimated.
+fn skip_waiting(edit cell: CellDays, start: Water, max_days: Int) -> Water {
+  cycle = cycle_start(edit cell, start)
+  var water = end_of_waiting(edit cell, start, cycle, max_days) else return cycle
+  for _ in 0..max_days_past_estimate {
+    next = cell.day_after(water)
     if is_settled(water, next) { return water }
     water = next
   }
@@ -168,51 +155,27 @@ fn skip_waiting(start: Water, day_after: fn(Water) -> Water) -> Water {
 }
 
 // Returns a cell's water at the start of each step, or none if it hasn't settled once `max_days`
-// have been simulated. Each step replaces the share `flushed` of the cell with incoming water.
-fn settle(
-  incoming: [Water],
-  flushed: Share,
-  rates: Rates,
-  skies: [Sky],
-  max_days: Int,
-) -> List<Water>? {
-  require incoming.size == skies.size, not skies.is_empty()
-
+// have been simulated.
+fn settle(edit cell: CellDays, max_days: Int) -> List<Water>? {
   // Each step leads to the next, and the last leads back to the first.
+  spec given = old cell
   claim if result is some(day) {
-    day.size == skies.size and every i, water in day {
-      next =
-        water.mixed_with(incoming[i], flushed).after(rates.exchange(skies[i], water.temperature))
+    day.size == given.skies.size and every i, water in day {
+      next = water.mixed_with(given.incoming[i], given.flushed)
+        .after(given.rates.exchange(given.skies[i], water.temperature))
       if i + 1 < day.size { identical(next, day[i + 1]) } else { is_within(next, day[0], 1e-7) }
     }
   }
 
-  var day = copy incoming, now = incoming[0], days = 0
-  while days < max_days {
-    for i, sky in skies {
-      invariant every k in 0..i {
-        identical(
-          day[k].mixed_with(incoming[k], flushed)
-            .after(rates.exchange(skies[k], day[k].temperature)),
-          if k + 1 < i { day[k + 1] } else { now },
-        )
-      }
-
-      day[i] = now
-      now = stepped(now, incoming[i], flushed, rates, sky)
-    }
-
-    if is_settled(day[0], now) { return day }
-    days += 1
+  var start = cell.incoming[0]
+  while cell.simulated < max_days {
+    end = cell.day_after(start)
+    if is_settled(start, end) { return replace(edit cell.latest, []) }
+    start = end
 
     // The search only proposes a start. The next day has to settle like any other.
-    if days == days_before_search and flushed >= least_searched_share {
-      now = skip_waiting(now, start => {
-        days += 1
-        var water = start
-        for i, sky in skies { water = stepped(water, incoming[i], flushed, rates, sky) }
-        water
-      })
+    if cell.simulated == days_before_search and cell.flushed >= least_searched_share {
+      start = skip_waiting(edit cell, start, max_days)
     }
   }
 
@@ -226,7 +189,7 @@ pub fn simulate_day<T: Owned>(
   grid: Grid,
   weather: Weather,
   summarize: fn([Water]) -> T,
-  max_days: Int = max_years * 365,
+  max_days: Int = longest_wait,
 ) -> List<T> {
   require seconds_per_day % grid.step == 0
   proved require flows_add_up(grid.cells)
@@ -259,7 +222,8 @@ pub fn simulate_day<T: Owned>(
     prove supply.flow == cell.flow
     flushed: Share = F64(cell.flow * step) / F64(cell.volume)
     rates = Rates(stream.reaches[cell.reach], cell.flow, step)
-    day = settle(supply.day, flushed, rates, skies, max_days) else fail Unsettled { cell }
+    var days = CellDays(supply.day, flushed, rates, skies)
+    day = settle(edit days, max_days) else fail Unsettled { cell }
     summaries.push(summarize(day))
     if cell.next is some(next) {
       add_supply(edit arriving, next, Supply { flow: cell.flow, day })

@@ -194,9 +194,18 @@ fn Pond.stream(self, days: Int) -> Stream {
   Stream { reaches: [reach], inflows: [source] }
 }
 
-// However still the pond is, finding its cycle mustn't take more than a year of simulated days.
-fn day_found_quickly(stream: Stream, weather: Weather) -> List<Water> {
-  simulate_day(stream, Grid(cut(stream, 100), 3600), weather, day => copy day, max_days: 365)[0]
+// Returns the day of a pond of one cell. However still it is, finding that mustn't take more than a
+// year of simulated days.
+fn day_found_quickly(stream: Stream, weather: Weather, step: Step = 3600) -> List<Water> {
+  (reach, source) = (stream.reaches[0], stream.inflows[0])
+  skies = List.filled_by(86_400 / step, i => weather.sky_at(i * step + step / 2))
+  incoming = List.filled(skies.size, source.water)
+  flushed: Share = F64(source.flow * step) / F64(reach.volume(100))
+  var cell = CellDays(incoming, flushed, Rates(reach, source.flow, step), skies)
+
+  day = days_of(stream, weather, 100, step)[0]
+  expect settle(edit cell, longest_wait) == day and cell.simulated <= 365
+  day
 }
 
 // The plain way: fill the pond from its inflow, and repeat the day until it changes by `drift` or
@@ -262,16 +271,9 @@ test "a pond that would take lifetimes to settle is found quickly, and in balanc
   source = stream.inflows[0]
   flushed: Share = F64(source.flow * 3600) / F64(stream.reaches[0].volume(100))
   rates = Rates(stream.reaches[0], source.flow, 3600)
-  exact = cycle_start(source.water, start => {
-    var water = start
-    for _ in 0..24 {
-      water = stepped(water, source.water, flushed, rates, dark.sky_at(0))
-    }
-
-    water
-  })
-
-  expect is_close(exact, expected, 1e-5)
+  (incoming, skies) = (List.filled(24, source.water), List.filled(24, dark.sky_at(0)))
+  var cell = CellDays(incoming, flushed, rates, skies)
+  expect is_close(cycle_start(edit cell, source.water), expected, 1e-5)
 
   // A pond that drifts by 0.0000001 a day is taken as settled. It's no further from its balance
   // than its oxygen and waste would drift in the time that it takes to fill.
@@ -291,8 +293,7 @@ test "a lagoon that waiting would never settle gets its exact cycle" {
 test "the strongest waste settles quickly with a short step" {
   var stream = Pond { ..manure, bed: 3 }.stream(each(2000, 30_000))
   stream.inflows[0].water.waste = 100_000.0
-  grid = Grid(cut(stream, 100), 12)
-  expect simulate_day(stream, grid, august, day => day[0].waste, 365)[0].is_near(100_000.0, 0.1)
+  expect day_found_quickly(stream, august, step: 12)[0].waste.is_near(100_000.0, 0.1)
 }
 
 test "a very still pond's cycle is found quickly in sunlight too" (pond: Pond) {
