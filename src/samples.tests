@@ -7,6 +7,10 @@ import ./water { Water }
 import ./weather { Weather }
 
 pub const august = Weather { sunrise: 6 * 3600, sunset: 20 * 3600, air_low: 15.0, air_high: 30.0 }
+
+// No sun, and air that holds the water at 20 °C.
+pub const dark = Weather { ..august, air_low: 20.0, air_high: 20.0, noon_sun: 0.0 }
+
 pub const clean = Water { temperature: 18.0, oxygen: 9.0, waste: 1.0 }
 
 // A reach with a cross-section of one square metre.
