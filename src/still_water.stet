@@ -60,44 +60,87 @@ fn with_balanced_oxygen(edit cell: CellDays, water: Water) -> Water {
   Water { ..water, oxygen }
 }
 
-// How far some water's warmth, oxygen and waste are from another's.
-type Gap = [F64; 3]
+// How far some water is from another.
+data Gap { temperature: F64 = 0.0, oxygen: F64 = 0.0, waste: F64 = 0.0 }
 
 fn gap_between(a: Water, b: Water) -> Gap {
-  [a.temperature - b.temperature, a.oxygen - b.oxygen, a.waste - b.waste]
+  Gap {
+    temperature: a.temperature - b.temperature,
+    oxygen: a.oxygen - b.oxygen,
+    waste: a.waste - b.waste,
+  }
+}
+
+fn Gap.plus(self, other: Gap) -> Gap {
+  Gap {
+    temperature: @temperature + other.temperature,
+    oxygen: @oxygen + other.oxygen,
+    waste: @waste + other.waste,
+  }
+}
+
+fn Gap.times(self, factor: F64) -> Gap {
+  Gap { temperature: @temperature * factor, oxygen: @oxygen * factor, waste: @waste * factor }
+}
+
+fn Gap.divided_by(self, divisor: F64) -> Gap {
+  Gap { temperature: @temperature / divisor, oxygen: @oxygen / divisor, waste: @waste / divisor }
+}
+
+// Whether a day that changes the gap to `next` would count as settled.
+fn Gap.has_settled(self, next: Gap) -> Bool {
+  (next.temperature - @temperature).abs() <= tolerance
+    and (next.oxygen - @oxygen).abs() <= tolerance
+    and (next.waste - @waste).abs() <= tolerance
 }
 
 // No water lies beyond these ranges, though a gap that's only estimated may.
 fn moved(water: Water, gap: Gap) -> Water {
   Water {
-    temperature: (water.temperature + gap[0]).clamp(0.0, max_celsius),
-    oxygen: (water.oxygen + gap[1]).clamp(0.0, max_oxygen),
-    waste: (water.waste + gap[2]).clamp(0.0, max_waste),
+    temperature: (water.temperature + gap.temperature).clamp(0.0, max_celsius),
+    oxygen: (water.oxygen + gap.oxygen).clamp(0.0, max_oxygen),
+    waste: (water.waste + gap.waste).clamp(0.0, max_waste),
   }
 }
 
-// Estimates where repeating the day from `start` would settle, or returns none if that would take
-// more than `max_days`. Each day is taken to act in proportion to the gap from the exact `cycle`.
-fn end_of_waiting(edit cell: CellDays, start: Water, cycle: Water, max_days: Int) -> Water? {
-  // What a day makes of a gap of 1 in each part. A nudge is large enough to outweigh rounding, and
-  // stays in range.
-  unmoved = cell.day_after(cycle)
-  var effects = List<List<F64>>()
-  for part, value in [cycle.temperature, cycle.oxygen, cycle.waste] {
-    var nudge = [0.0; 3]
-    nudge[part] = if value > 1.0 { -1e-4 * value } else { 1e-4 }
-    left = gap_between(cell.day_after(moved(cycle, nudge)), unmoved)
-    effects.push(left.map(amount => amount / nudge[part]))
-  }
+// The gap from the cycle that a day leaves, if it began with a gap of 1 in just one part.
+data Effects { of_temperature: Gap, of_oxygen: Gap, of_waste: Gap }
 
+// A nudge is large enough to outweigh rounding, and keeps the value in range.
+fn nudge_for(value: F64) -> F64 {
+  if value > 1.0 { -1e-4 * value } else { 1e-4 }
+}
+
+fn effects_near(edit cell: CellDays, cycle: Water) -> Effects {
+  unmoved = cell.day_after(cycle)
+  temperature = nudge_for(cycle.temperature)
+  oxygen = nudge_for(cycle.oxygen)
+  waste = nudge_for(cycle.waste)
+  after_temperature = cell.day_after(moved(cycle, Gap { temperature }))
+  after_oxygen = cell.day_after(moved(cycle, Gap { oxygen }))
+  after_waste = cell.day_after(moved(cycle, Gap { waste }))
+  Effects {
+    of_temperature: gap_between(after_temperature, unmoved).divided_by(temperature),
+    of_oxygen: gap_between(after_oxygen, unmoved).divided_by(oxygen),
+    of_waste: gap_between(after_waste, unmoved).divided_by(waste),
+  }
+}
+
+// The gap a day later, if the day acts in proportion to each of its parts.
+fn Effects.day_after(self, gap: Gap) -> Gap {
+  @of_temperature.times(gap.temperature)
+    .plus(@of_oxygen.times(gap.oxygen))
+    .plus(@of_waste.times(gap.waste))
+}
+
+// Estimates where repeating the day from `start` would settle, or returns none if that would take
+// more than `max_days`. `cycle` is the exact one.
+fn end_of_waiting(edit cell: CellDays, start: Water, cycle: Water, max_days: Int) -> Water? {
+  effects = effects_near(edit cell, cycle)
   var gap = gap_between(start, cycle)
   for _ in 0..max_days {
-    var next = [0.0; 3]
-    for part, effect in effects {
-      for i in 0..3 { next[i] += gap[part] * effect[i] }
-    }
-
-    if [0, 1, 2].all(i => (next[i] - gap[i]).abs() <= tolerance) { return moved(cycle, gap) }
+    next = effects.day_after(gap)
+    if gap.has_settled(next) { return moved(cycle, gap) }
     gap = next
   }
 
