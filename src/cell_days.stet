@@ -42,6 +42,7 @@ pub fn CellDays.day_after(edit self, start: Water) -> Water {
 
   var now = start
   for i, sky in @skies {
+    invariant identical(if i == 0 { now } else { @latest[0] }, start)
     invariant every k in 0..i {
       identical(
         @latest[k].mixed_with(@incoming[k], @flushed)
