@@ -1,13 +1,11 @@
 // Tries every project, and every pair that the budget allows.
-part proofs/comparison
-
 import parallel
 import ./conditions { Condition }
-import ./grid { Cell, cut, have_same_places, same_lengths_same_places }
-import ./lows { Level }
+import ./grid { cut, have_same_places, same_lengths_same_places }
 import ./outcome { Outcome }
 import ./projects { Project, plan_name }
-import ./ranking { Score, fails_at, is_affordable, is_harmed_at, metres_changed, metres_worsened }
+import ./ranking { is_affordable }
+import ./scoring { Score, compares, score_between }
 import ./study { Study, is_cut_for }
 
 // Two projects that can't both be done.
@@ -22,97 +20,6 @@ pub data Comparison {
   clashes: List<Clash>,
   conditions: List<Text> = [],  // their names, in the order of each score's `alone`
   overrides: List<Override> = [],
-}
-
-// The metres whose daily low is below the limit under any condition.
-spec fn metres_failing(cells: [Cell], outcomes: [Outcome], limit: Level) -> Int {
-  range_list(0, cells.size)
-    .sum(at => if fails_at(outcomes, at, limit) { Int(cells[at].length) } else { 0 })
-}
-
-spec fn metres_failing_only_in(
-  cells: [Cell],
-  outcomes: [Outcome],
-  others: [Outcome],
-  limit: Level,
-) -> Int {
-  range_list(0, cells.size)
-    .sum(at => if fails_at(outcomes, at, limit) and not fails_at(others, at, limit) {
-      Int(cells[at].length)
-    } else {
-      0
-    })
-}
-
-// The metres that fail today, and that the plan harms under any one condition.
-spec fn metres_made_worse(cells: [Cell], today: [Outcome], after: [Outcome], limit: Level) -> Int {
-  range_list(0, cells.size)
-    .sum(at => if fails_at(today, at, limit) and is_harmed_at(today, after, at, limit) {
-      Int(cells[at].length)
-    } else {
-      0
-    })
-}
-
-// The score compares these outcomes of the plan with today's, cell for cell.
-spec fn compares(
-  score: Score,
-  plan: [Project],
-  today: [Outcome],
-  after: [Outcome],
-  limit: Level,
-) -> Bool {
-  opaque
-  today.first() is some(first)
-    and plan_name(plan) returns _
-    and score.name == plan_name(plan)
-    and score.cost == plan.sum(project => project.cost)
-    and score.gained == metres_failing_only_in(first.cells, today, after, limit)
-    and score.lost == metres_failing_only_in(first.cells, after, today, limit)
-    and score.worsened == metres_made_worse(first.cells, today, after, limit)
-    and (every outcome in after {
-      every lows in outcome.lows { score.lowest <= lows.daily }
-    })
-    and any outcome in after {
-      any lows in outcome.lows { score.lowest == lows.daily }
-    }
-}
-
-// Judges a plan by some conditions. `today` and `after` have an outcome for each.
-fn score_between(plan: [Project], today: [Outcome], after: [Outcome], limit: Level) -> Score {
-  require today.size > 0, today.size == after.size
-  spec cells = today[0].cells
-  claim compares(result, plan, today, after, limit)
-
-  // A plan is credited with just the metres by which the failing stream would shrink.
-  claim result.rescued()
-    == metres_failing(cells, today, limit) - metres_failing(cells, after, limit)
-
-  // All the stream that's harmed under any one condition counts against the plan, and just once.
-  claim result.lost + result.worsened
-    == range_list(0, cells.size)
-      .sum(at => if is_harmed_at(today, after, at, limit) { Int(cells[at].length) } else { 0 })
-
-  // Stream that still fails under any one condition is never counted as rescued.
-  claim every outcome in after {
-    result.gained
-      <= range_list(0, cells.size)
-        .sum(at => if outcome.lows.get(at) is some(lows) and lows.daily >= limit {
-          Int(cells[at].length)
-        } else {
-          0
-        })
-  }
-
-  proof changes_add_up(cells, today, after, limit)
-  Score {
-    name: plan_name(plan),
-    cost: plan.sum(project => project.cost),
-    gained: metres_changed(today[0].cells, today, after, limit),
-    lost: metres_changed(today[0].cells, after, today, limit),
-    worsened: metres_worsened(today[0].cells, today, after, limit),
-    lowest: after.map(outcome => outcome.lowest()).min() else panic("there is a condition"),
-  }
 }
 
 // The score compares the stream after the plan with the same cells today, under every condition and

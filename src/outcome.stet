@@ -42,11 +42,11 @@ pub fn worst_of(outcomes: [Outcome]) -> Outcome {
 }
 
 fn worst_lows(outcomes: [Outcome], at: Size) -> Lows {
-  days = outcomes.map(outcome => outcome.lows[at])
+  by_condition = outcomes.map(outcome => outcome.lows[at])
   Lows {
-    daily: lowest_of(days.map(day => day.daily)),
-    hourly: List.filled_by(24, hour => lowest_of(days.map(day => day.hourly[hour]))),
-    warmest: days.max_by(day => day.warmest)?.warmest else panic("there is a condition"),
+    daily: lowest_of(by_condition.map(lows => lows.daily)),
+    hourly: List.filled_by(24, hour => lowest_of(by_condition.map(lows => lows.hourly[hour]))),
+    warmest: by_condition.max_by(lows => lows.warmest)?.warmest else panic("there is a condition"),
   }
 }
 

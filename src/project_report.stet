@@ -1,7 +1,8 @@
 // Says which projects are the best value, and what to buy.
 import unicode
 import ./comparison { Comparison }
-import ./ranking { Money, Score, best_buy, by_rescue, by_value, is_affordable }
+import ./ranking { Money, best_buy, by_rescue, by_value, is_affordable }
+import ./scoring { Score }
 import ./stream_report { level_text, metres_text }
 
 // Pairs far outnumber projects, so only the best are listed.

@@ -1,117 +1,7 @@
-// Judges plans by the daily low, and puts them in order.
-import ./grid { Cell }
-import ./lows { Level }
-import ./outcome { Outcome }
+// Puts scored plans in order, and picks the one to buy.
+import ./scoring { Score }
 
 pub type Money = Size
-
-// A smaller fall in the daily low doesn't count as making a failing cell worse.
-const harmful_fall: Level = 500
-
-// One project or two, and what they do to the stream.
-pub data Score {
-  name: Text,
-  cost: Money,
-  gained: Size,    // metres that failed, and now pass all day under every condition
-  lost: Size,      // metres that passed, and now fail under some condition
-  worsened: Size,  // metres that failed, and are now harmed under some condition
-  lowest: Level,
-
-  // If there are several conditions, the plan's score under each as if that were the only one.
-  alone: List<Score> = [],
-}
-
-pub fn Score.rescued(self) -> Int { @gained - @lost }
-
-// What the pick is judged by. The tables go by the rescue alone.
-fn Score.benefit(self) -> Int { @rescued() - @worsened }
-
-// In what follows, a list of outcomes has one for each condition, and `at` is a cell.
-
-spec fn daily_low(outcome: Outcome, at: Int) -> Int { outcome.lows.get(at)?.daily else 0 }
-
-pub spec fn fails_at(outcomes: [Outcome], at: Int, limit: Level) -> Bool {
-  any outcome in outcomes { daily_low(outcome, at) < limit }
-}
-
-// Under some one condition, the cell passed and now fails, or failed and has fallen by 0.5 mg/L.
-pub spec fn is_harmed_at(today: [Outcome], after: [Outcome], at: Int, limit: Level) -> Bool {
-  any day in 0..min(today.size, after.size) {
-    daily_low(after[day], at) < limit <= daily_low(today[day], at)
-      or daily_low(after[day], at) + 500 <= daily_low(today[day], at) < limit
-  }
-}
-
-fn fails_under_any(outcomes: [Outcome], at: Size, limit: Level) -> Bool {
-  claim result == fails_at(outcomes, at, limit)
-
-  outcomes.any(outcome => outcome.lows[at].daily < limit)
-}
-
-// Each condition is compared with itself, since a cell's worst day could hide harm on another.
-fn is_harmed_under_any(today: [Outcome], after: [Outcome], at: Size, limit: Level) -> Bool {
-  require today.size == after.size
-  claim result == is_harmed_at(today, after, at, limit)
-
-  for day, outcome in today {
-    (was, now) = (outcome.lows[at].daily, after[day].lows[at].daily)
-    is_harm = if was < limit { was - now >= harmful_fall } else { now < limit }
-    if is_harm { return true }
-  }
-
-  false
-}
-
-// Returns the metres of the cells that fail at some time in `failing`, and at no time in `passing`.
-pub fn metres_changed(cells: [Cell], failing: [Outcome], passing: [Outcome], limit: Level) -> Size {
-  claim result == range_list(0, cells.size).sum(at => {
-    if fails_at(failing, at, limit) and not fails_at(passing, at, limit) {
-      Int(cells[at].length)
-    } else {
-      0
-    }
-  })
-
-  // A stream whose every cell still has a bad moment, on any day, has gained nothing.
-  claim if (every at in 0..cells.size { fails_at(passing, at, limit) }) { result == 0 }
-
-  var metres = 0
-  for at, cell in cells {
-    if fails_under_any(failing, at, limit) and not fails_under_any(passing, at, limit) {
-      metres += cell.length
-    }
-  }
-
-  metres
-}
-
-// Returns the metres of the cells that fail `today`, and are harmed `after`.
-pub fn metres_worsened(cells: [Cell], today: [Outcome], after: [Outcome], limit: Level) -> Size {
-  require today.size == after.size
-  claim result == range_list(0, cells.size).sum(at => {
-    if fails_at(today, at, limit) and is_harmed_at(today, after, at, limit) {
-      Int(cells[at].length)
-    } else {
-      0
-    }
-  })
-
-  // No gain elsewhere, or on another day, hides the harm to a cell.
-  claim every at, cell in cells {
-    if fails_at(today, at, limit) and is_harmed_at(today, after, at, limit) {
-      result >= cell.length
-    }
-  }
-
-  var metres = 0
-  for at, cell in cells {
-    if fails_under_any(today, at, limit) and is_harmed_under_any(today, after, at, limit) {
-      metres += cell.length
-    }
-  }
-
-  metres
-}
 
 // Whether `a` rescues more than `b`, or as much for less.
 fn rescues_more(a: Score, b: Score) -> Bool {

@@ -1,6 +1,7 @@
 // Samples and helpers that several modules' tests share.
 import ./lows { Level, Lows }
-import ./ranking { Money, Score }
+import ./ranking { Money }
+import ./scoring { Score }
 import ./stream { Flow, Inflow, Metres, Reach, Stream }
 import ./study_file { read_study }
 import ./water { Water }

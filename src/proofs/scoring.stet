@@ -1,5 +1,5 @@
 // Why the metres that change sides account for the whole change in the failing stream.
-part of comparison
+part of scoring
 
 proof fn changes_add_up(cells: [Cell], today: [Outcome], after: [Outcome], limit: Level) {
   claim metres_failing_only_in(cells, today, after, limit)
