@@ -118,55 +118,22 @@ fn is_harmed_under_any(today: [Outcome], after: [Outcome], at: Size, limit: Leve
   false
 }
 
-// Returns the metres of the cells that fail at some time in `failing`, and at no time in `passing`.
-fn metres_changed(cells: [Cell], failing: [Outcome], passing: [Outcome], limit: Level) -> Size {
-  claim result == range_list(0, cells.size).sum(at => {
-    if fails_at(failing, at, limit) and not fails_at(passing, at, limit) {
-      Int(cells[at].length)
-    } else {
-      0
-    }
-  })
+// How a cell counts in a plan's score. Score's fields say what each case means.
+type Fate = gained | lost | worsened | not_counted
 
-  // A stream whose every cell still has a bad moment, on any day, has gained nothing.
-  claim if (every at in 0..cells.size { fails_at(passing, at, limit) }) { result == 0 }
-
-  var metres = 0
-  for at, cell in cells {
-    if fails_under_any(failing, at, limit) and not fails_under_any(passing, at, limit) {
-      metres += cell.length
-    }
-  }
-
-  metres
-}
-
-// Returns the metres of the cells that fail `today`, and are harmed `after`.
-fn metres_worsened(cells: [Cell], today: [Outcome], after: [Outcome], limit: Level) -> Size {
+fn fate_of(today: [Outcome], after: [Outcome], at: Size, limit: Level) -> Fate {
   require today.size == after.size
-  claim result == range_list(0, cells.size).sum(at => {
-    if fails_at(today, at, limit) and is_harmed_at(today, after, at, limit) {
-      Int(cells[at].length)
-    } else {
-      0
-    }
-  })
+  claim (result is :gained) == (fails_at(today, at, limit) and not fails_at(after, at, limit))
+  claim (result is :lost) == (fails_at(after, at, limit) and not fails_at(today, at, limit))
+  claim (result is :worsened)
+    == (fails_at(today, at, limit) and is_harmed_at(today, after, at, limit))
 
-  // No gain elsewhere, or on another day, hides the harm to a cell.
-  claim every at, cell in cells {
-    if fails_at(today, at, limit) and is_harmed_at(today, after, at, limit) {
-      result >= cell.length
-    }
+  match (fails_under_any(today, at, limit), fails_under_any(after, at, limit)) {
+    (true, false) => :gained
+    (false, true) => :lost
+    (true, true) if is_harmed_under_any(today, after, at, limit) => :worsened
+    else => :not_counted
   }
-
-  var metres = 0
-  for at, cell in cells {
-    if fails_under_any(today, at, limit) and is_harmed_under_any(today, after, at, limit) {
-      metres += cell.length
-    }
-  }
-
-  metres
 }
 
 // Judges a plan by some conditions. `today` and `after` have an outcome for each.
@@ -195,13 +162,23 @@ pub fn score_between(plan: [Project], today: [Outcome], after: [Outcome], limit:
         })
   }
 
+  var gained = 0, lost = 0, worsened = 0
+  for at, cell in today[0].cells {
+    match fate_of(today, after, at, limit) {
+      :gained => gained += cell.length
+      :lost => lost += cell.length
+      :worsened => worsened += cell.length
+      :not_counted => {}
+    }
+  }
+
   proof changes_add_up(cells, today, after, limit)
   Score {
     name: plan_name(plan),
     cost: plan.sum(project => project.cost),
-    gained: metres_changed(today[0].cells, today, after, limit),
-    lost: metres_changed(today[0].cells, after, today, limit),
-    worsened: metres_worsened(today[0].cells, today, after, limit),
+    gained,
+    lost,
+    worsened,
     lowest: after.map(outcome => outcome.lowest()).min() else panic("there is a condition"),
   }
 }
