@@ -5,7 +5,7 @@ import ./grid { cut, have_same_places, same_lengths_same_places }
 import ./outcome { Outcome }
 import ./projects { Project, plan_name }
 import ./ranking { is_affordable }
-import ./scoring { Score, compares, score_between }
+import ./scoring { Scorecard, is_card_for, scorecard }
 import ./study { Study, is_cut_for }
 
 // Two projects that can't both be done.
@@ -15,31 +15,25 @@ pub data Clash { name: Text, reason: Text }
 pub data Override { project: Text, condition: Text, label: Text }
 
 pub data Comparison {
-  singles: List<Score>,
-  pairs: List<Score>,
+  singles: List<Scorecard>,
+  pairs: List<Scorecard>,
   clashes: List<Clash>,
-  conditions: List<Text> = [],  // their names, in the order of each score's `alone`
+  conditions: List<Text> = [],  // their names, in the order of each scorecard's `alone`
   overrides: List<Override> = [],
 }
 
-// The score compares the stream after the plan with the same cells today, under every condition and
-// at the study's limit. Its score under one condition alone compares just that condition's
-// outcomes.
-pub spec fn is_score_of(score: Score, plan: [Project], study: Study, today: [Outcome]) -> Bool {
+// The scorecard compares the stream after the plan with the same cells today, under every condition
+// and at the study's limit.
+pub spec fn is_score_of(card: Scorecard, plan: [Project], study: Study, today: [Outcome]) -> Bool {
   opaque
   study.run(plan) returns after
     and (every a in after {
       every b in today { have_same_places(a.cells, b.cells) }
     })
-    and compares(score, plan, today, after, study.limit)
-    and after.size == today.size
-    and score.alone.size == (if today.size > 1 { today.size } else { 0 })
-    and every day, own in score.alone {
-      compares(own, plan, today[day..day + 1], after[day..day + 1], study.limit)
-    }
+    and is_card_for(card, plan, today, after, study.limit)
 }
 
-fn score_of(study: Study, plan: [Project], today: [Outcome]) -> Score {
+fn score_of(study: Study, plan: [Project], today: [Outcome]) -> Scorecard {
   proved require every outcome in today { is_cut_for(outcome, study) }
   claim if succeeds { is_score_of(result, plan, study, today) }
 
@@ -54,14 +48,7 @@ fn score_of(study: Study, plan: [Project], today: [Outcome]) -> Score {
     )
   }
 
-  var score = score_between(plan, today, after, study.limit)
-  if today.size > 1 {
-    score.alone = List.filled_by(today.size, day => {
-      score_between(plan, today[day..day + 1], after[day..day + 1], study.limit)
-    })
-  }
-
-  score
+  scorecard(plan, today, after, study.limit)
 }
 
 // Returns the name of the first reach that the plan leaves dry under this condition.
@@ -179,14 +166,14 @@ pub fn compare(study: Study, today: [Outcome]) -> Comparison {
   spec projects = study.projects
   claim if succeeds {
     result.singles.size == projects.size
-      and every at, score in result.singles { is_score_of(score, [projects[at]], study, today) }
+      and every at, card in result.singles { is_score_of(card, [projects[at]], study, today) }
   }
 
   claim if succeeds {
     every i, first in projects {
       every j in i + 1..projects.size {
         if can_pair(study, first, projects[j]) {
-          any score in result.pairs { is_score_of(score, [first, projects[j]], study, today) }
+          any card in result.pairs { is_score_of(card, [first, projects[j]], study, today) }
         }
       }
     }
@@ -194,11 +181,11 @@ pub fn compare(study: Study, today: [Outcome]) -> Comparison {
 
   // No other pair is scored, so none that can't be done is ever picked.
   claim if succeeds {
-    every score in result.pairs {
+    every card in result.pairs {
       any i, first in projects {
         any j in i + 1..projects.size {
           can_pair(study, first, projects[j])
-            and is_score_of(score, [first, projects[j]], study, today)
+            and is_score_of(card, [first, projects[j]], study, today)
         }
       }
     }

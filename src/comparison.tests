@@ -1,4 +1,4 @@
-import ./samples { drained_file, score }
+import ./samples { drained_file, score, under_one_condition }
 import ./study_file { read_study }
 
 fn project(name: Str, cost: Int, change: Str) -> Text {
@@ -16,8 +16,9 @@ test "two projects can rescue together what neither does alone" {
       + project("A", 10, "Drain: oxygen_mg_l = 0.6")
       + project("B", 20, "Spring: oxygen_mg_l = 9.4")
   )
-  expect found.singles == [score("A", 10, lowest: 4800), score("B", 20, lowest: 4700)]
-  expect found.pairs == [score("A + B", 30, gained: 2000, lowest: 5000)]
+  expect found.singles
+    == under_one_condition([score("A", 10, lowest: 4800), score("B", 20, lowest: 4700)])
+  expect found.pairs == under_one_condition([score("A + B", 30, gained: 2000, lowest: 5000)])
 }
 
 test "water that both projects rescue is counted once" {
@@ -26,22 +27,25 @@ test "water that both projects rescue is counted once" {
       + project("A", 10, "Drain: oxygen_mg_l = 3")
       + project("B", 20, "Drain: flow_l_s = 50")
   )
-  expect found.singles
-    == [score("A", 10, gained: 2000, lowest: 6000), score("B", 20, gained: 2000, lowest: 6000)]
-  expect found.pairs == [score("A + B", 30, gained: 2000, lowest: 7000)]
+  expect found.singles == under_one_condition([
+    score("A", 10, gained: 2000, lowest: 6000),
+    score("B", 20, gained: 2000, lowest: 6000),
+  ])
+  expect found.pairs == under_one_condition([score("A + B", 30, gained: 2000, lowest: 7000)])
 }
 
 test "water that a project spoils counts against it" {
   found =
     compared(drained_file + project("A", 10, "Drain: oxygen_mg_l = 9\nSpring: oxygen_mg_l = 4"))
-  expect found.singles == [score("A", 10, gained: 2000, lost: 4000, lowest: 4000)]
+  expect found.singles
+    == under_one_condition([score("A", 10, gained: 2000, lost: 4000, lowest: 4000)])
 }
 
 test "weeds that lift every cell over the limit in the afternoon rescue nothing" {
   weeds = "Ditch: weeds_percent = 20"
   study = read_study(drained_file + project("A", 10, weeds))
   expect study.run(study.projects)[0].lows.all(lows => lows.hourly[15] >= study.limit)
-  expect compare(study, study.run([])).singles[0].gained == 0
+  expect compare(study, study.run([])).singles[0].overall.gained == 0
 }
 
 test "a pair is tried only if the budget covers it" {
@@ -59,7 +63,7 @@ test "alternatives, and projects that would dry the stream, aren't paired" {
       + project("C", 1, "Spring: flow_l_s = 0")
   )
 
-  expect found.pairs.map(pair => pair.name) == ["B + C"]
+  expect found.pairs.map(pair => pair.overall.name) == ["B + C"]
   expect found.clashes == [
     Clash { name: "A + B", reason: "both set Drain: flow_l_s" },
     Clash { name: "A + C", reason: "together they leave Ditch dry" },
@@ -105,8 +109,8 @@ test "a project's value stands over a condition's, and the rest of the condition
 
   (a, b) = (score("A", 10, lowest: 4500), score("B", 20, gained: 2000, lowest: 5500))
   expect found.singles == [
-    Score { ..a, alone: [score("A", 10, gained: 2000, lowest: 6000), a] },
-    Score { ..b, alone: [score("B", 20, gained: 2000, lowest: 7000), b] },
+    Scorecard { overall: a, alone: [score("A", 10, gained: 2000, lowest: 6000), a] },
+    Scorecard { overall: b, alone: [score("B", 20, gained: 2000, lowest: 7000), b] },
   ]
 }
 
@@ -117,5 +121,6 @@ test "healthy water that a plan spoils under just one condition is lost" {
       + "[condition Spill]\nDrain: oxygen_mg_l = 1"
   )
   spoilt = score("A", 10, lost: 2000, lowest: 4000)
-  expect found.singles == [Score { ..spoilt, alone: [score("A", 10, lowest: 5000), spoilt] }]
+  expect found.singles
+    == [Scorecard { overall: spoilt, alone: [score("A", 10, lowest: 5000), spoilt] }]
 }

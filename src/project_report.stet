@@ -1,8 +1,8 @@
 // Says which projects are the best value, and what to buy.
 import unicode
 import ./comparison { Comparison }
-import ./ranking { Money, best_buy, by_rescue, by_value, is_affordable }
-import ./scoring { Score }
+import ./ranking { Money, by_rescue, by_value, find_best_buy, is_affordable }
+import ./scoring { Score, Scorecard }
 import ./stream_report { level_text, metres_text }
 
 // Pairs far outnumber projects, so only the best are listed.
@@ -57,34 +57,27 @@ fn score_table(scores: [Score], budget: Money?) -> Text {
 }
 
 // Says what the pick does under each condition, and what that condition alone would have picked.
-fn condition_table(comparison: Comparison, budget: Money?) -> Text {
-  plans = comparison.singles + comparison.pairs
-  pick = best_buy(plans, budget)
+fn condition_table(conditions: [Text], plans: [Scorecard], pick: Size?, budget: Money?) -> Text {
   var rows: List<List<Text>> = [["Condition", "Pick rescues", "Own pick"]]
-  for day, name in comparison.conditions {
-    rescued = if pick is some(best) { metres_text(best.alone[day].rescued()) } else { "-" }
-    own_pick = best_buy(plans.map(plan => plan.alone[day]), budget)
-    rows.push([name, rescued, own_pick?.name else "none"])
+  for condition, name in conditions {
+    scores = plans.map(plan => plan.alone[condition])
+    rescued = if pick is some(at) { metres_text(scores[at].rescued()) } else { "-" }
+    own_pick = if find_best_buy(scores, budget) is some(at) { scores[at].name } else { "none" }
+    rows.push([name, rescued, own_pick])
   }
 
   unicode.format_table(rows, [:left, :right])
 }
 
-fn verdict(comparison: Comparison, budget: Money?) -> Text {
-  // The pick is made from every plan, listed or not.
-  claim best_buy called
-  claim before best_buy(plans, most) {
-    identical(plans, comparison.singles + comparison.pairs) and most == budget
-  }
-
+// The last line of the report. `pick` is a position in `plans`.
+fn verdict(plans: [Score], pick: Size?, budget: Money?) -> Text {
   within_budget = if budget is some(most) {
     " within the budget of {most.with_commas()}"
   } else {
     ""
   }
 
-  plans = comparison.singles + comparison.pairs
-  best = best_buy(plans, budget) else {
+  at = pick else {
     if plans.any(plan => plan.rescued() > 0 and is_affordable(plan.cost, budget)) {
       return "No project or pair{within_budget} rescues more stream than it makes worse.\n"
     }
@@ -92,28 +85,45 @@ fn verdict(comparison: Comparison, budget: Money?) -> Text {
     return "No project or pair{within_budget} leaves less of the stream failing.\n"
   }
 
+  best = plans[at]
   harm = harms(best).join(" and ")
   caveat = if harm.is_empty() { "" } else { ", but {harm}" }
   "Helps most{within_budget}: {best.name}, "
     + "which rescues {metres_text(best.rescued())} for {best.cost.with_commas()}{caveat}.\n"
 }
 
+fn overall_scores(plans: [Scorecard]) -> List<Score> {
+  claim result.size == plans.size and every at, score in result { score == plans[at].overall }
+
+  plans.map(plan => plan.overall)
+}
+
 pub fn project_report(comparison: Comparison, budget: Money?) -> Text {
-  // Every project is ranked, and the verdict is on the whole comparison.
-  claim any by_value(ranked) returned _ { identical(ranked, comparison.singles) }
+  // Every project is ranked.
+  claim any by_value(ranked) returned _ { identical(ranked, overall_scores(comparison.singles)) }
+
+  // The verdict gives the pick, which is made from every plan, listed or not.
   claim verdict called
-  claim before verdict(judged, most) { identical(judged, comparison) and most == budget }
+  claim before verdict(judged, named, most) {
+    identical(judged, overall_scores(comparison.singles + comparison.pairs))
+      and named == find_best_buy(judged, budget)
+      and most == budget
+  }
+
+  plans = comparison.singles + comparison.pairs
+  scores = overall_scores(plans)
+  pick = find_best_buy(scores, budget)
 
   var report = "Projects, by stream rescued for the money (judged by the daily low)\n"
-  report += score_table(by_value(comparison.singles), budget)
+  report += score_table(by_value(overall_scores(comparison.singles)), budget)
   if not comparison.pairs.is_empty() {
     shown = min(pairs_shown, comparison.pairs.size)
     report += "\nPairs, by stream rescued (best {shown} of {comparison.pairs.size} tried)\n"
-    report += score_table(by_rescue(comparison.pairs)[..shown], budget)
+    report += score_table(by_rescue(overall_scores(comparison.pairs))[..shown], budget)
   }
 
   if comparison.conditions.size > 1 {
-    report += "\nEach condition alone\n{condition_table(comparison, budget)}"
+    report += "\nEach condition alone\n{condition_table(comparison.conditions, plans, pick, budget)}"
   }
 
   report += "\n"
@@ -122,5 +132,5 @@ pub fn project_report(comparison: Comparison, budget: Money?) -> Text {
   }
 
   for clash in comparison.clashes { report += "{clash.name} wasn't tried, as {clash.reason}.\n" }
-  report + verdict(comparison, budget)
+  report + verdict(scores, pick, budget)
 }

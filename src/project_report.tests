@@ -1,8 +1,12 @@
 import ./comparison { Clash }
-import ./samples { score }
+import ./samples { score, under_one_condition }
+
+fn comparison_of(singles: [Score] = [], pairs: [Score] = [], clashes: [Clash] = []) -> Comparison {
+  Comparison { singles: under_one_condition(singles), pairs: under_one_condition(pairs), clashes }
+}
 
 test "projects are ranked, and the best that the budget reaches is named" {
-  comparison = Comparison {
+  comparison = comparison_of(
     singles: [
       score("Weir", 500, 100, 300),
       score("Trees", 4000, 1500),
@@ -11,7 +15,7 @@ test "projects are ranked, and the best that the budget reaches is named" {
     ],
     pairs: [score("Weir + Rake", 500, 150, 150), score("Trees + Rake", 4000, 1600)],
     clashes: [Clash { name: "Weir + Trees", reason: "both set A: depth_m" }],
-  }
+  )
 
   expect project_report(comparison, 5000) == """
     Projects, by stream rescued for the money (judged by the daily low)
@@ -30,18 +34,19 @@ test "projects are ranked, and the best that the budget reaches is named" {
     Helps most within the budget of 5,000: Trees + Rake, which rescues 1,600 m for 4,000.
 
     """
-  expect verdict(comparison, none) == "Helps most: Works, which rescues 9,900 m for 9,000.\n"
+  expect project_report(comparison, none)
+    .ends_with("\nHelps most: Works, which rescues 9,900 m for 9,000.\n")
 }
 
 test "nothing is recommended when nothing affordable helps" {
   singles: List<Score> = [score("Weir", 500, 100, 100), score("Works", 9000, 9900)]
-  expect verdict(Comparison { singles, pairs: [], clashes: [] }, 500)
-    == "No project or pair within the budget of 500 leaves less of the stream failing.\n"
+  expect project_report(comparison_of(singles), 500)
+    .ends_with("\nNo project or pair within the budget of 500 leaves less of the stream failing.\n")
 }
 
 test "only the best five pairs are listed" {
   pairs = List.filled_by(7, i => score("pair{i}", 10, i))
-  report = project_report(Comparison { singles: [], pairs, clashes: [] }, none)
+  report = project_report(comparison_of(pairs: pairs), none)
   expect report.contains("best 5 of 7")
     and report.contains("5  pair2")
     and not report.contains("pair1")
@@ -49,7 +54,7 @@ test "only the best five pairs are listed" {
 
 test "pairs are listed by what they rescue, and harm is shown even beside a gain" {
   pairs: List<Score> = [score("Thrifty", 10, 100), score("Mixed", 9000, 900, 200)]
-  report = project_report(Comparison { singles: [], pairs, clashes: [] }, none)
+  report = project_report(comparison_of(pairs: pairs), none)
   expect report.contains(
     "\n1  Mixed    9,000    700 m         77.8         4.25  makes 200 m fail "
   )
@@ -59,7 +64,7 @@ test "pairs are listed by what they rescue, and harm is shown even beside a gain
 test "a pair that isn't listed can be picked, and its line gives its harm" {
   var pairs = List.filled(5, score("Rough", 10, 900, worsened: 800))
   pairs.push(score("Gentle", 10, 500, worsened: 100))
-  report = project_report(Comparison { singles: [], pairs, clashes: [] }, none)
+  report = project_report(comparison_of(pairs: pairs), none)
   expect report.count("Gentle") == 1
   expect report.ends_with(
     "Helps most: Gentle, which rescues 500 m for 10, but makes 100 m worse that fails now.\n"
@@ -67,13 +72,13 @@ test "a pair that isn't listed can be picked, and its line gives its harm" {
 }
 
 test "a pick may lose stream under one condition, and is told from a plan of the same name" {
-  single = Score {
-    ..score("A + B", 10, 0),
+  single = Scorecard {
+    overall: score("A + B", 10, 0),
     alone: [score("A + B", 10, 700), score("A + B", 10, 0)],
   }
 
-  pair = Score {
-    ..score("A + B", 10, 1500, worsened: 200),
+  pair = Scorecard {
+    overall: score("A + B", 10, 1500, worsened: 200),
     alone: [score("A + B", 10, 0, 200), score("A + B", 10, 1500)],
   }
 
@@ -84,10 +89,13 @@ test "a pick may lose stream under one condition, and is told from a plan of the
     conditions: ["Base", "Hot"],
   }
 
-  expect condition_table(comparison, none) == """
+  expect project_report(comparison, none).contains("""
+
+    Each condition alone
     Condition  Pick rescues  Own pick
     Base             -200 m  A + B
     Hot             1,500 m  A + B
 
-    """
+
+    """)
 }

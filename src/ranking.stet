@@ -76,18 +76,21 @@ spec fn is_within(score: Score, budget: Money?) -> Bool {
 // The metres rescued less the metres made worse.
 spec fn net_metres(score: Score) -> Int { score.gained - score.lost - score.worsened }
 
-// Returns the affordable plan with the most benefit, or none if no such plan has any.
-pub fn best_buy(scores: [Score], budget: Money?) -> Score? {
+// Returns the position of the affordable plan with the most benefit, or none if no such plan has
+// any.
+pub fn find_best_buy(scores: [Score], budget: Money?) -> Size? {
   claim (result is not none)
     == any score in scores { is_within(score, budget) and net_metres(score) > 0 }
 
   // We're never told to buy what we can't afford, or what harms as much stream as it helps.
-  claim if result is some(best) {
-    scores.has(best) and is_within(best, budget) and best.lost + best.worsened < best.gained
+  claim if result is some(at) {
+    scores.get(at) is some(best)
+      and is_within(best, budget)
+      and best.lost + best.worsened < best.gained
   }
 
   // No affordable plan does better, or as well for less.
-  claim if result is some(best) {
+  claim if result is some(at) and scores.get(at) is some(best) {
     every other in scores {
       if is_within(other, budget) {
         net_metres(other) <= net_metres(best)
@@ -96,11 +99,11 @@ pub fn best_buy(scores: [Score], budget: Money?) -> Score? {
     }
   }
 
-  var best: Score? = none
-  for score in scores {
+  var best: Size? = none
+  for at, score in scores {
     if score.benefit() <= 0 or not is_affordable(score.cost, budget) { continue }
-    if best is some(leader) and not helps_more(score, leader) { continue }
-    best = score
+    if best is some(leader) and not helps_more(score, scores[leader]) { continue }
+    best = at
   }
 
   best

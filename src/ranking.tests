@@ -2,6 +2,8 @@ import ./samples { score }
 
 fn names(scores: [Score]) -> Text { scores.map(found => found.name).join(" ") }
 
+fn pick(scores: [Score], budget: Money?) -> Text? { scores[try find_best_buy(scores, budget)].name }
+
 test "free comes first, a tie goes to the larger rescue, and harm comes last" {
   scores = [
     score("harmful", 1_000_000, lost: 900),
@@ -26,21 +28,21 @@ test "the best buy is the largest rescue that the budget reaches" {
     score("lean", 90, gained: 500),
     score("idle", 1),
   ]
-  expect best_buy(scores, none)?.name == "dear"
-  expect best_buy(scores, 100)?.name == "lean"
-  expect best_buy(scores, 90)?.name == "lean"
-  expect best_buy(scores, 89) is none
+  expect pick(scores, none) == "dear"
+  expect pick(scores, 100) == "lean"
+  expect pick(scores, 90) == "lean"
+  expect pick(scores, 89) is none
 }
 
 test "water that's made worse changes the pick, but not the order" {
   scores = [score("rough", 10, gained: 900, worsened: 401), score("gentle", 10, gained: 500)]
-  expect best_buy(scores, none)?.name == "gentle"
+  expect pick(scores, none) == "gentle"
   expect names(by_value(scores)) == "rough gentle"
   expect names(by_rescue(scores)) == "rough gentle"
 }
 
 test "of plans with the same benefit and cost, the first is picked" {
   scores = [score("small", 10, gained: 500), score("large", 10, gained: 900, worsened: 400)]
-  expect best_buy(scores, none)?.name == "small"
-  expect best_buy(scores.reversed(), none)?.name == "large"
+  expect pick(scores, none) == "small"
+  expect pick(scores.reversed(), none) == "large"
 }

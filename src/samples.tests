@@ -1,7 +1,7 @@
 // Samples and helpers that several modules' tests share.
 import ./lows { Level, Lows }
 import ./ranking { Money }
-import ./scoring { Score }
+import ./scoring { Score, Scorecard }
 import ./stream { Flow, Inflow, Metres, Reach, Stream }
 import ./study_file { read_study }
 import ./water { Water }
@@ -86,6 +86,11 @@ pub fn score(
   lowest: Level = 4250,
 ) -> Score {
   Score { name, cost, gained, lost, worsened, lowest }
+}
+
+// Under just one condition, a plan's score there is its score overall.
+pub fn under_one_condition(scores: [Score]) -> List<Scorecard> {
+  scores.map(overall => Scorecard { overall, alone: [overall] })
 }
 
 // Returns why a file is refused, or "none". A mistake in reading it comes after its line, or 0.

@@ -20,15 +20,15 @@ pub data Score {
   lost: Size,      // metres that passed, and now fail under some condition
   worsened: Size,  // metres that failed, and are now harmed under some condition
   lowest: Level,
-
-  // If there are several conditions, the plan's score under each as if that were the only one.
-  alone: List<Score> = [],
 }
 
 pub fn Score.rescued(self) -> Int { @gained - @lost }
 
 // What the pick is judged by. The tables go by the rescue alone.
 pub fn Score.benefit(self) -> Int { @rescued() - @worsened }
+
+// A plan's score under all the conditions together, and under each as if that were the only one.
+pub data Scorecard { overall: Score, alone: List<Score> }
 
 spec fn daily_low(outcome: Outcome, at: Int) -> Int { outcome.lows.get(at)?.daily else 0 }
 
@@ -75,7 +75,7 @@ spec fn metres_made_worse(cells: [Cell], today: [Outcome], after: [Outcome], lim
 }
 
 // The score compares these outcomes of the plan with today's, cell for cell.
-pub spec fn compares(
+spec fn compares(
   score: Score,
   plan: [Project],
   today: [Outcome],
@@ -137,7 +137,7 @@ fn fate_of(today: [Outcome], after: [Outcome], at: Size, limit: Level) -> Fate {
 }
 
 // Judges a plan by some conditions. `today` and `after` have an outcome for each.
-pub fn score_between(plan: [Project], today: [Outcome], after: [Outcome], limit: Level) -> Score {
+fn score_between(plan: [Project], today: [Outcome], after: [Outcome], limit: Level) -> Score {
   require today.size > 0, today.size == after.size
   spec cells = today[0].cells
   claim compares(result, plan, today, after, limit)
@@ -180,5 +180,33 @@ pub fn score_between(plan: [Project], today: [Outcome], after: [Outcome], limit:
     lost,
     worsened,
     lowest: after.map(outcome => outcome.lowest()).min() else panic("there is a condition"),
+  }
+}
+
+// Each score under one condition alone compares just that condition's outcomes.
+pub spec fn is_card_for(
+  card: Scorecard,
+  plan: [Project],
+  today: [Outcome],
+  after: [Outcome],
+  limit: Level,
+) -> Bool {
+  compares(card.overall, plan, today, after, limit)
+    and after.size == today.size
+    and card.alone.size == today.size
+    and every condition, own in card.alone {
+      compares(own, plan, today[condition..condition + 1], after[condition..condition + 1], limit)
+    }
+}
+
+pub fn scorecard(plan: [Project], today: [Outcome], after: [Outcome], limit: Level) -> Scorecard {
+  require today.size > 0, today.size == after.size
+  claim is_card_for(result, plan, today, after, limit)
+
+  Scorecard {
+    overall: score_between(plan, today, after, limit),
+    alone: List.filled_by(today.size, condition => {
+      score_between(plan, today[condition..condition + 1], after[condition..condition + 1], limit)
+    }),
   }
 }
