@@ -2,9 +2,9 @@
 import parallel
 import ./conditions { Condition }
 import ./grid { cut, have_same_places, same_lengths_same_places }
+import ./money { is_affordable }
 import ./outcome { Outcome }
 import ./projects { Project, plan_name }
-import ./ranking { is_affordable }
 import ./scoring { Scorecard, is_card_for, scorecard }
 import ./study { Study, is_cut_for }
 

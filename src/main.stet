@@ -2,9 +2,9 @@ import cli
 import io
 import ./comparison { compare, plans_compared }
 import ./hours { Hours, hours_rule }
+import ./mistake { Mistake }
 import ./project_report { project_report }
 import ./projects { plan_name }
-import ./sections { Mistake }
 import ./stream_report { stream_report }
 import ./study { Study }
 import ./study_file { read_study }

@@ -1,9 +1,9 @@
 // These tests run the real main on a simulated machine, to check what it reads and how it exits.
 // Those of what it reports are in end_to_end/, which has a file for each subject.
 import server/scenarios { CommandResult, run_command, start_command, write_file }
-import ./samples { ditch_file }
 import ./end_to_end/helpers/command { expect_ranking, refused, run_on, too_long }
 import ./end_to_end/helpers/files { clean_inflow, day_and_study, inert_reach }
+import ./samples { ditch_file }
 
 // Installs main on a simulated machine, and plays the scene there.
 pub fn with_tool(scene: fn()) { scenarios.run(main, autostart: false, scene) }

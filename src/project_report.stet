@@ -1,9 +1,10 @@
 // Says which projects are the best value, and what to buy.
 import unicode
 import ./comparison { Comparison }
-import ./ranking { Money, by_rescue, by_value, find_best_buy, is_affordable }
+import ./figures { level_text, metres_text }
+import ./money { Money, is_affordable }
+import ./ranking { by_rescue, by_value, find_best_buy }
 import ./scoring { Score, Scorecard }
-import ./stream_report { level_text, metres_text }
 
 // Pairs far outnumber projects, so only the best are listed.
 const pairs_shown = 5

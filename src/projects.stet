@@ -1,7 +1,7 @@
 // Restoration projects, each of which sets some of a stream's values anew.
 import unicode
 import ./grid { have_same_lengths }
-import ./ranking { Money }
+import ./money { Money }
 import ./sections { Entry, Section }
 import ./stream { InflowSetting, ReachSetting, Stream }
 import ./stream_file { inflow_setting, reach_setting }

@@ -1,7 +1,6 @@
 // Puts scored plans in order, and picks the one to buy.
+import ./money { Money, is_affordable }
 import ./scoring { Score }
-
-pub type Money = Size
 
 // Whether `a` rescues more than `b`, or as much for less.
 fn rescues_more(a: Score, b: Score) -> Bool {
@@ -58,10 +57,6 @@ pub fn by_rescue(scores: [Score]) -> List<Score> {
   }
 
   scores.sorted_by(score => (-score.rescued(), score.cost))
-}
-
-pub fn is_affordable(cost: Money, budget: Money?) -> Bool {
-  if budget is some(most) { cost <= most } else { true }
 }
 
 // Whether `a` has more benefit than `b`, or as much for less.

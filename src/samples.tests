@@ -1,6 +1,6 @@
 // Samples and helpers that several modules' tests share.
 import ./lows { Level, Lows }
-import ./ranking { Money }
+import ./money { Money }
 import ./scoring { Score, Scorecard }
 import ./stream { Flow, Inflow, Metres, Reach, Stream }
 import ./study_file { read_study }

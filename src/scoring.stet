@@ -5,9 +5,9 @@ part proofs/scoring
 
 import ./grid { Cell }
 import ./lows { Level }
+import ./money { Money }
 import ./outcome { Outcome }
 import ./projects { Project, plan_name }
-import ./ranking { Money }
 
 // A smaller fall in the daily low doesn't count as making a failing cell worse.
 const harmful_fall: Level = 500

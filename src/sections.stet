@@ -1,9 +1,8 @@
 // The syntax of a stream file: `[kind name]` headings, each followed by `key = value` lines.
 import unicode
+import ./figures { Thousandths }
+import ./mistake { Mistake }
 import ./weather { TimeOfDay }
-
-// Something that the file's author has to mend.
-pub data Mistake { line: Int?, message: Text }
 
 pub data Entry { line: Int, key: Text, value: Text }
 pub data Section { line: Int, kind: Text, name: Text, entries: List<Entry> = [] }
@@ -105,8 +104,6 @@ pub fn Entry.whole_number(self, low: Int, high: Int) -> Int {
   if @value.to_int() is some(number) and low <= number <= high { return number }
   fail @mistake("{@key} must be a whole number from {low} to {high}")
 }
-
-pub type Thousandths = Decimal(3)
 
 // Returns the exact count of thousandths, such as the millimetres in a number of metres.
 pub fn Entry.thousandths(self, low: Thousandths, high: Thousandths) -> Int {

@@ -1,5 +1,6 @@
 // Reads the [reach] and [inflow] sections of a file as a stream.
-import ./sections { Entry, Mistake, Section }
+import ./mistake { Mistake }
+import ./sections { Entry, Section }
 import ./stream { Inflow, InflowSetting, Reach, ReachSetting, Stream }
 import ./water { Water, max_oxygen }
 

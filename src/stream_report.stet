@@ -1,18 +1,12 @@
 // Says where and when a stream runs short of oxygen.
 import unicode
 import ./conditions { Condition }
+import ./figures { Thousandths, level_text, metres_text, place_text }
 import ./grid { Cell, are_apart }
 import ./hours { Hours, hour_text, whole_day }
 import ./lows { Level, Lows }
 import ./outcome { Outcome, worst_of }
-import ./sections { Thousandths }
 import ./stretches { Stretch, failing_stretches }
-import ./study { place_text }
-
-// Rounds down, so that 4.996 doesn't look as if it met a limit of 5.
-pub fn level_text(level: Level) -> Text { "{level / 1000}.{(level % 1000 / 10).zero_pad(2)}" }
-
-pub fn metres_text(metres: Int) -> Text { "{metres.with_commas()} m" }
 
 fn stretch_columns(outcome: Outcome, stretch: Stretch) -> List<Text> {
   places = stretch.parts.map(part => {

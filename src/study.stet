@@ -1,13 +1,14 @@
 // All that one file describes, and what comes of simulating it.
 import ./conditions { Condition }
 import ./cycle { Unsettled, max_years, simulate_day }
+import ./figures { place_text }
 import ./grid { Cell, Grid, Refusal, are_apart, are_even_cuts, cut, have_same_lengths }
 import ./lows { Level, Lows }
+import ./mistake { Mistake }
+import ./money { Money }
 import ./outcome { Outcome }
 import ./projects { Project, apply_changes, plan_name, stream_after }
-import ./ranking { Money }
 import ./rates { Step }
-import ./sections { Mistake }
 import ./stream { Metres, Stream }
 import ./weather { seconds_per_hour }
 
@@ -133,10 +134,6 @@ pub fn Study.plan_of(self, names: [Text]) -> List<Project> {
   }
 
   plan
-}
-
-pub fn place_text(reach: Str, start: Int, end: Int) -> Text {
-  "{reach} {start.with_commas()}-{end.with_commas()} m"
 }
 
 fn place_of(stream: Stream, cell: Cell) -> Text {

@@ -1,7 +1,8 @@
 // Reads a whole file as a study.
 import ./conditions { Condition, base_condition, base_name }
+import ./mistake { Mistake }
 import ./projects { read_changes, read_money, read_project }
-import ./sections { Entry, Mistake, Section, read_sections }
+import ./sections { Entry, Section, read_sections }
 import ./stream { Stream }
 import ./stream_file { check_names, read_stream }
 import ./study { Study }
