@@ -5,8 +5,9 @@ import ./grid { cut, have_same_places, same_lengths_same_places }
 import ./money { is_affordable }
 import ./outcome { Outcome }
 import ./projects { Project, plan_name }
+import ./runs { is_cut_for, run }
 import ./scoring { Scorecard, is_card_for, scorecard }
-import ./study { Study, is_cut_for }
+import ./study { Study }
 
 // Two projects that can't both be done.
 pub data Clash { name: Text, reason: Text }
@@ -26,7 +27,7 @@ pub data Comparison {
 // and at the study's limit.
 pub spec fn is_score_of(card: Scorecard, plan: [Project], study: Study, today: [Outcome]) -> Bool {
   opaque
-  study.run(plan) returns after
+  run(study, plan) returns after
     and (every a in after {
       every b in today { have_same_places(a.cells, b.cells) }
     })
@@ -37,7 +38,7 @@ fn score_of(study: Study, plan: [Project], today: [Outcome]) -> Scorecard {
   proved require every outcome in today { is_cut_for(outcome, study) }
   claim if succeeds { is_score_of(result, plan, study, today) }
 
-  after = study.run(plan)
+  after = run(study, plan)
 
   // No condition or project can change a length, so all the outcomes have the same cells.
   prove every a in after {
@@ -160,7 +161,7 @@ pub fn plans_compared(study: Study) -> List<List<Project>> {
 // together what neither does alone.
 pub fn compare(study: Study, today: [Outcome]) -> Comparison {
   proved require every outcome in today { is_cut_for(outcome, study) }
-  proved require study.run([]) returns unchanged and identical(today, unchanged)
+  proved require run(study, []) returns unchanged and identical(today, unchanged)
 
   // Every project is scored, and so is every pair that could be bought.
   spec projects = study.projects

@@ -7,7 +7,7 @@ fn project(name: Str, cost: Int, change: Str) -> Text {
 
 fn compared(text: Str) -> Comparison {
   study = read_study(text)
-  compare(study, study.run([]))
+  compare(study, run(study, []))
 }
 
 test "two projects can rescue together what neither does alone" {
@@ -44,8 +44,8 @@ test "water that a project spoils counts against it" {
 test "weeds that lift every cell over the limit in the afternoon rescue nothing" {
   weeds = "Ditch: weeds_percent = 20"
   study = read_study(drained_file + project("A", 10, weeds))
-  expect study.run(study.projects)[0].lows.all(lows => lows.hourly[15] >= study.limit)
-  expect compare(study, study.run([])).singles[0].overall.gained == 0
+  expect run(study, study.projects)[0].lows.all(lows => lows.hourly[15] >= study.limit)
+  expect compare(study, run(study, [])).singles[0].overall.gained == 0
 }
 
 test "a pair is tried only if the budget covers it" {

@@ -1,10 +1,12 @@
 import cli
 import io
+import ./choices { only_under, plan_of }
 import ./comparison { compare, plans_compared }
 import ./hours { Hours, hours_rule }
 import ./mistake { Mistake }
 import ./project_report { project_report }
 import ./projects { plan_name }
+import ./runs { check_cells, run }
 import ./stream_report { stream_report }
 import ./study { Study }
 import ./study_file { read_study }
@@ -31,7 +33,7 @@ fn study_report(study: Study, project_names: [Text], hours: Hours?) -> Text {
     identical(conditions, study.conditions)
       and limit == study.limit
       and asked == hours
-      and study.run(study.plan_of(project_names)) returns outcomes
+      and run(study, plan_of(study, project_names)) returns outcomes
       and identical(shown, outcomes)
   }
 
@@ -42,9 +44,9 @@ fn study_report(study: Study, project_names: [Text], hours: Hours?) -> Text {
     any compare(_, _) returned compared { identical(comparison, compared) }
   }
 
-  plan = study.plan_of(project_names)
-  study.check_cells(if plan.is_empty() { plans_compared(study) } else { [plan] })
-  outcomes = study.run(plan)
+  plan = plan_of(study, project_names)
+  check_cells(study, if plan.is_empty() { plans_compared(study) } else { [plan] })
+  outcomes = run(study, plan)
   report = stream_report(study.conditions, outcomes, study.limit, hours)
   if not plan.is_empty() { return "With {plan_name(plan)}:\n{report}" }
   if study.projects.is_empty() { return report }
@@ -61,7 +63,7 @@ pub fn report_on(
   claim before study_report(reported, _, _) {
     any read_study(_) returned study {
       if condition_name is some(name) {
-        study.only_under(name) returns narrowed and identical(reported, narrowed)
+        only_under(study, name) returns narrowed and identical(reported, narrowed)
       } else {
         identical(reported, study)
       }
@@ -72,7 +74,7 @@ pub fn report_on(
 
   study = read_study(text)
   name = condition_name else return study_report(study, project_names, hours)
-  "Under {name}:\n{study_report(study.only_under(name), project_names, hours)}"
+  "Under {name}:\n{study_report(only_under(study, name), project_names, hours)}"
 }
 
 // Hours with a space in them, as in `--hours 08:00 - 10:00`, would be blamed on FILE, since the

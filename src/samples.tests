@@ -1,6 +1,7 @@
 // Samples and helpers that several modules' tests share.
 import ./lows { Level, Lows }
 import ./money { Money }
+import ./runs { run }
 import ./scoring { Score, Scorecard }
 import ./stream { Flow, Inflow, Metres, Reach, Stream }
 import ./study_file { read_study }
@@ -96,6 +97,6 @@ pub fn under_one_condition(scores: [Score]) -> List<Scorecard> {
 // Returns why a file is refused, or "none". A mistake in reading it comes after its line, or 0.
 pub fn mistake_in(text: Str) -> Text {
   study = read_study(text) catch e { return "{e.line else 0}: {e.message}" }
-  _ = study.run([]) catch e { return e.message }
+  _ = run(study, []) catch e { return e.message }
   "none"
 }

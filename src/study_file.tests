@@ -26,20 +26,6 @@ test "a day or a study that makes no sense is refused" {
     == "17: step_s must divide an hour evenly, as 30, 60 and 300 do"
 }
 
-test "a step that's too long is refused with one that would do" {
-  expect mistake_in(ditch_file + "[study]\nstep_s = 1200")
-    == "a step of 1200 s would carry water past the whole cell at Ditch 0-100 m. "
-      + "Set step_s to 900 or less in [study]"
-  expect mistake_in(ditch_file + "[study]\nstep_s = 900") == "none"
-  expect mistake_in(ditch_file.replace("= 100", "= 100001"))
-    .ends_with("in under a second, so it needs a larger cell_m or a longer reach")
-}
-
-test "a dry reach is refused" {
-  expect mistake_in(ditch_file.replace("= 100", "= 0"))
-    == "Ditch 0-100 m is dry, as no inflow or reach feeds it"
-}
-
 // A file that sets every number but `at_m`.
 const full_file = ditch_file.replace("[day]", "[day]\nnoon_sun_w_m2 = 700\nelevation_m = 90") + """
   shade_percent = 11
