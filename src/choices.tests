@@ -1,6 +1,6 @@
+import ./reading/study_file { read_study }
 import ./runs { run }
 import ./samples { ditch_file }
-import ./study_file { read_study }
 
 test "a plan of three is done in full, and any two of its projects may clash" {
   study = read_study(

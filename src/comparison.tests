@@ -1,5 +1,5 @@
+import ./reading/study_file { read_study }
 import ./samples { drained_file, score, under_one_condition }
-import ./study_file { read_study }
 
 fn project(name: Str, cost: Int, change: Str) -> Text {
   "[project {name}]\ncost = {cost}\n{change}\n"

@@ -6,10 +6,10 @@ import ./hours { Hours, hours_rule }
 import ./mistake { Mistake }
 import ./project_report { project_report }
 import ./projects { plan_name }
+import ./reading/study_file { read_study }
 import ./runs { check_cells, run }
 import ./stream_report { stream_report }
 import ./study { Study }
-import ./study_file { read_study }
 
 // Finds where and when a stream runs short of oxygen, and which projects help most.
 data Options {

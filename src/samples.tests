@@ -1,10 +1,10 @@
 // Samples and helpers that several modules' tests share.
 import ./lows { Level, Lows }
 import ./money { Money }
+import ./reading/study_file { read_study }
 import ./runs { run }
 import ./scoring { Score, Scorecard }
 import ./stream { Flow, Inflow, Metres, Reach, Stream }
-import ./study_file { read_study }
 import ./water { Water }
 import ./weather { Weather }
 

@@ -1,8 +1,9 @@
 // The syntax of a stream file: `[kind name]` headings, each followed by `key = value` lines.
 import unicode
-import ./figures { Thousandths }
-import ./mistake { Mistake }
-import ./weather { TimeOfDay }
+import ../figures { Thousandths }
+import ../mistake { Mistake }
+import ../money { Money }
+import ../weather { TimeOfDay }
 
 pub data Entry { line: Int, key: Text, value: Text }
 pub data Section { line: Int, kind: Text, name: Text, entries: List<Entry> = [] }
@@ -83,6 +84,28 @@ pub fn read_sections(text: Str) -> List<Section> {
   sections
 }
 
+// Returns the section of a kind that comes at most once, and has no name.
+pub fn find_single(sections: [Section], kind: Str) -> Section? {
+  found = sections.filter(section => section.kind == kind)
+  if found is [_, second, ..] { fail second.mistake("there can be only one [{kind}]") }
+  section = try found.first()
+  if not section.name.is_empty() { fail section.mistake("[{kind}] takes no name") }
+  section
+}
+
+// Each of these sections has to have a name of its own.
+pub fn check_names(sections: [Section]) {
+  var lines = Map<Text, Int>()
+  for section in sections {
+    if section.name.is_empty() { fail section.mistake("this [{section.kind}] needs a name") }
+    if lines.get(section.name) is some(line) {
+      fail section.mistake("the name {section.name} was already used on line {line}")
+    }
+
+    lines[section.name] = section.line
+  }
+}
+
 pub fn Section.find(self, key: Str) -> Entry? { @entries.first_where(entry => entry.key == key) }
 
 pub fn Section.need(self, key: Str) -> Entry {
@@ -111,6 +134,8 @@ pub fn Entry.thousandths(self, low: Thousandths, high: Thousandths) -> Int {
   range = "{low.text().without_trailing_zeros()} to {high.text().without_trailing_zeros()}"
   fail @mistake("{@key} must be a number from {range}, with at most 3 decimal places")
 }
+
+pub fn Entry.money(self) -> Money { @whole_number(0, 1_000_000_000_000) }
 
 pub fn Entry.time_of_day(self) -> TimeOfDay {
   if @value.cut(':') is (hours, some(minutes))

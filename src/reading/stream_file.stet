@@ -1,8 +1,8 @@
 // Reads the [reach] and [inflow] sections of a file as a stream.
-import ./mistake { Mistake }
-import ./sections { Entry, Section }
-import ./stream { Inflow, InflowSetting, Reach, ReachSetting, Stream }
-import ./water { Water, max_oxygen }
+import ../mistake { Mistake }
+import ../stream { Inflow, InflowSetting, Reach, ReachSetting, Stream }
+import ../water { Water, max_oxygen }
+import ./sections { Entry, Section, check_names }
 
 pub fn reach_setting(entry: Entry) -> ReachSetting? {
   match entry.key {
@@ -96,18 +96,6 @@ fn read_inflow(section: Section, reach_sections: [Section], reaches: [Reach]) ->
   }
 
   inflow
-}
-
-pub fn check_names(sections: [Section]) {
-  var lines = Map<Text, Int>()
-  for section in sections {
-    if section.name.is_empty() { fail section.mistake("this [{section.kind}] needs a name") }
-    if lines.get(section.name) is some(line) {
-      fail section.mistake("the name {section.name} was already used on line {line}")
-    }
-
-    lines[section.name] = section.line
-  }
 }
 
 pub fn read_stream(sections: [Section]) -> Stream {

@@ -1,4 +1,4 @@
-import ./samples { mistake_in }
+import ../samples { mistake_in }
 import ./sections { read_sections }
 
 // Five lines, or four at the mouth.
