@@ -26,8 +26,9 @@ pub data Exchange {
   decay: Share,            // how much of the waste decays, given enough oxygen
 }
 
+// This blends warmth, oxygen or waste, and waste has the widest range of the three.
 fn blend(from: F64, to: F64, share: Share) -> F64 {
-  proved require 0.0 <= from <= 100_000.0, 0.0 <= to <= 100_000.0
+  proved require 0.0 <= from <= max_waste, 0.0 <= to <= max_waste
   claim min(from, to) <= result <= max(from, to)
   claim (result - ((1.0 - share) * from + share * to)).abs() <= 1e-9
 

@@ -2,9 +2,9 @@
 import ../weather { Weather }
 import ./sections { Section }
 
-pub const day_keys: List<Text> = [
-  "sunrise", "sunset", "air_low_c", "air_high_c", "noon_sun_w_m2", "elevation_m",
-]
+type DayKey = sunrise | sunset | air_low_c | air_high_c | noon_sun_w_m2 | elevation_m
+
+pub const day_keys: List<Text> = DayKey.all.map(key => key.name)
 
 pub fn read_weather(section: Section) -> Weather {
   sunrise = section.need("sunrise").time_of_day()
@@ -17,11 +17,11 @@ pub fn read_weather(section: Section) -> Weather {
   air_high = section.need("air_high_c").number(air_low, 50.0)
   var weather = Weather { sunrise, sunset, air_low, air_high }
   for entry in section.entries {
-    match entry.key {
-      "sunrise" | "sunset" | "air_low_c" | "air_high_c" => {}
-      "noon_sun_w_m2" => weather.noon_sun = entry.number(0.0, 1200.0)
-      "elevation_m" => weather.elevation = entry.number(-500.0, 6000.0)
-      else => fail entry.unknown_key("day")
+    key = DayKey.from_name(entry.key) else fail entry.unknown_key("day")
+    match key {
+      :sunrise | :sunset | :air_low_c | :air_high_c => {}  // These were read above.
+      :noon_sun_w_m2 => weather.noon_sun = entry.number(0.0, 1200.0)
+      :elevation_m => weather.elevation = entry.number(-500.0, 6000.0)
     }
   }
 

@@ -1,7 +1,7 @@
 // Reads the [reach] and [inflow] sections of a file as a stream.
 import ../mistake { Mistake }
 import ../stream { Inflow, InflowSetting, Reach, ReachSetting, Stream }
-import ../water { Water, max_oxygen }
+import ../water { Water, max_celsius, max_oxygen, max_waste }
 import ./sections { Entry, Section, check_names }
 
 pub fn reach_setting(entry: Entry) -> ReachSetting? {
@@ -22,9 +22,9 @@ pub fn reach_setting(entry: Entry) -> ReachSetting? {
 pub fn inflow_setting(entry: Entry) -> InflowSetting? {
   match entry.key {
     "flow_l_s" => :flow(entry.thousandths(0, 10_000_000))
-    "temperature_c" => :temperature(entry.number(0.0, 100.0))
+    "temperature_c" => :temperature(entry.number(0.0, max_celsius))
     "oxygen_mg_l" => :oxygen(entry.number(0.0, max_oxygen))
-    "waste_mg_l" => :waste(entry.number(0.0, 100_000.0))
+    "waste_mg_l" => :waste(entry.number(0.0, max_waste))
     else => none
   }
 }
