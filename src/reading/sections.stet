@@ -38,47 +38,63 @@ fn is_usable_name(name: Str) -> Bool { without_comment(name) == name and not nam
 
 fn is_line_break(c: Char) -> Bool { c is '\n'..='\r' | '\u{85}' | '\u{2028}' | '\u{2029}' }
 
+// Returns what a line says without its comment, if all of its characters can be trusted.
+fn content_of(line: Int, written: Str) -> Text {
+  // An editor may show this as two lines, and a comment in the first would hide the second.
+  if unicode.trim(written).chars.any(is_line_break) {
+    message = "this line has an unusual line break in it, so type it again as plain text"
+    fail Mistake { line, message }
+  }
+
+  content = without_comment(written)
+  if content.chars.any(c => c.is_unsafe_to_print()) {
+    fail Mistake { line, message: "this line has a control character" }
+  }
+
+  content
+}
+
+// `text` is what follows the heading's [.
+fn read_heading(line: Int, text: Str) -> Section {
+  heading = text.strip_suffix("]") else fail Mistake { line, message: "a heading ends with ]" }
+  (kind, name) = cut_word(unicode.trim(heading))
+  section = Section { line, kind, name }
+  if section.name.has('=') { fail section.mistake("a name can't contain =") }
+
+  // No line of a file refers to a project or a condition, so one may be named "#1 choice".
+  if section.kind is not "project" | "condition" and not is_usable_name(section.name) {
+    fail section.mistake("this name can't begin with # or [, or end with a lone #")
+  }
+
+  section
+}
+
+fn read_entry(line: Int, content: Str) -> Entry {
+  (key, some(value)) = content.cut('=')
+    else fail Mistake { line, message: "expected a [heading] or key = value" }
+  Entry { line, key: unicode.trim(key), value: unicode.trim(value) }
+}
+
+fn Section.add(edit self, take entry: Entry) {
+  if @find(entry.key) is some(first) {
+    fail entry.mistake("{entry.key} was already given on line {first.line}")
+  }
+
+  @entries.push(entry)
+}
+
 pub fn read_sections(text: Str) -> List<Section> {
   var sections = List<Section>()
   for index, written in text.trim_prefix("\u{feff}").lines() {
     line = index + 1
-
-    // An editor may show this as two lines, and a comment in the first would hide the second.
-    if unicode.trim(written).chars.any(is_line_break) {
-      message = "this line has an unusual line break in it, so type it again as plain text"
-      fail Mistake { line, message }
-    }
-
-    content = without_comment(written)
-    if content.is_empty() { continue }
-    if content.chars.any(c => c.is_unsafe_to_print()) {
-      fail Mistake { line, message: "this line has a control character" }
-    }
-
+    content = content_of(line, written)
     if content.strip_prefix("[") is some(rest) {
-      heading = rest.strip_suffix("]") else fail Mistake { line, message: "a heading ends with ]" }
-      (kind, name) = cut_word(unicode.trim(heading))
-      section = Section { line, kind, name }
-      if section.name.has('=') { fail section.mistake("a name can't contain =") }
-
-      // No line of a file refers to a project or a condition, so one may be named "#1 choice".
-      if section.kind is not "project" | "condition" and not is_usable_name(section.name) {
-        fail section.mistake("this name can't begin with # or [, or end with a lone #")
-      }
-
-      sections.push(section)
-      continue
+      sections.push(read_heading(line, rest))
+    } else if not content.is_empty() {
+      entry = read_entry(line, content)
+      edit section = sections.last() else fail entry.mistake("expected a [heading] first")
+      section.add(entry)
     }
-
-    (key, some(value)) = content.cut('=')
-      else fail Mistake { line, message: "expected a [heading] or key = value" }
-    entry = Entry { line, key: unicode.trim(key), value: unicode.trim(value) }
-    edit section = sections.last() else fail entry.mistake("expected a [heading] first")
-    if section.find(entry.key) is some(first) {
-      fail entry.mistake("{entry.key} was already given on line {first.line}")
-    }
-
-    section.entries.push(entry)
   }
 
   sections
