@@ -27,8 +27,8 @@ pub fn CellDays.new(incoming: [Water], flushed: Share, rates: Rates, skies: [Sky
 }
 
 // Simulates a day that begins with `start`, and returns the water at its end. Nearly all of a run
-// is spent here, so `Rates.exchange` is inlined.
-pub fn CellDays.day_after(edit self, start: Water) -> Water {
+// is spent here, so this and `Rates.exchange` are inlined.
+pub inline fn CellDays.day_after(edit self, start: Water) -> Water {
   require @incoming.size == @skies.size, @latest.size == @skies.size, not @skies.is_empty()
 
   // Each step leads to the next.
