@@ -124,7 +124,8 @@ pub fn project_report(comparison: Comparison, budget: Money?) -> Text {
   }
 
   if comparison.conditions.size > 1 {
-    report += "\nEach condition alone\n{condition_table(comparison.conditions, plans, pick, budget)}"
+    report += "\nEach condition alone\n"
+    report += condition_table(comparison.conditions, plans, pick, budget)
   }
 
   report += "\n"

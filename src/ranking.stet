@@ -71,8 +71,7 @@ spec fn is_within(score: Score, budget: Money?) -> Bool {
 // The metres rescued less the metres made worse.
 spec fn net_metres(score: Score) -> Int { score.gained - score.lost - score.worsened }
 
-// Returns the position of the affordable plan with the most benefit, or none if no such plan has
-// any.
+// Returns the position of the affordable plan with the most benefit, if one has any.
 pub fn find_best_buy(scores: [Score], budget: Money?) -> Size? {
   claim (result is not none)
     == any score in scores { is_within(score, budget) and net_metres(score) > 0 }

@@ -1,5 +1,4 @@
-// The harm that a plan does under one condition: how it's shown, and how it counts against the
-// plan.
+// The harm that a plan does under one condition: how it's shown, and how it's weighed.
 import server/scenarios
 import ../main { report_on, with_tool }
 import ./helpers/command { expect_ranking }

@@ -1,5 +1,4 @@
-// Reads the [project] and [condition] sections of a file, which both change what the rest
-// describes.
+// Reads the [project] and [condition] sections of a file, which both set values anew.
 import unicode
 import ../conditions { Condition, base_name }
 import ../projects { Change, Changes, Project }
