@@ -1,38 +1,84 @@
 # Stream Oxygen at Dawn
 
-`dawn` carries warmth, organic waste and dissolved oxygen down a branching stream through day and night. It lists the stretches where fish run short, hour by hour, and ranks your restoration projects by how much stream they rescue for the money.
+`dawn` is for a watershed council that can afford only one or two restoration projects, and has to choose. You describe a stream and the proposed projects in a text file. The program carries warmth, organic waste and dissolved oxygen down the stream through day and night. It lists the stretches where fish run short of oxygen, hour by hour, and ranks the projects by how much stream they rescue for the money.
+
+It's a tool for comparing projects, and hasn't been checked against a real stream. [Some of its rules are proved, and the rest are only tested](#whats-proved-and-whats-only-tested).
+
+## Running it
+These commands build the program, and run it on a made-up stream called Mill Creek:
 
     stet build -o tmp/dawn
     tmp/dawn examples/mill-creek.txt
-    tmp/dawn examples/mill-creek.txt --with "Plant willows" --with "Dairy lagoon"
 
-The last line shows the stream as it would be after those projects. The one before it prints this, among other rows:
+The program prints this report:
 
     2,800 m of 13,300 m falls below 5 mg/L at some time of day.
 
+    Reach       Length  Failing  Lowest mg/L   Hour  Warmest °C
+    Woods      2,500 m      0 m         9.00  18:00        19.6
+    Meadow     4,000 m  1,900 m         4.33  06:00        27.6
+    Dairy Run  1,800 m    500 m         4.29  00:00        26.6
+    Town       5,000 m    400 m         4.52  06:00        27.3
+
+    Low-oxygen stretches by hour
     Hour          Length  Lowest mg/L  Stretch
+    00:00-01:00    500 m         4.29  Dairy Run 1,300-1,800 m
+    01:00-02:00    500 m         4.30  Dairy Run 1,300-1,800 m
+    02:00-03:00    500 m         4.34  Dairy Run 1,300-1,800 m
     03:00-04:00    400 m         4.41  Dairy Run 1,400-1,800 m
     04:00-05:00  2,400 m         4.50  Meadow 2,100-4,000 m + Dairy Run 1,400-1,800 m + Town 0-100 m
+    05:00-06:00  2,500 m         4.34  Meadow 2,100-4,000 m + Dairy Run 1,500-1,800 m + Town 0-300 m
+    06:00-07:00  2,600 m         4.33  Meadow 2,100-4,000 m + Dairy Run 1,500-1,800 m + Town 0-400 m
+    07:00-08:00    600 m         4.73  Meadow 3,900-4,000 m + Dairy Run 1,700-1,800 m + Town 0-400 m
     08:00-21:00                        none
+    21:00-22:00    300 m         4.63  Dairy Run 1,500-1,800 m
+    22:00-23:00    400 m         4.41  Dairy Run 1,400-1,800 m
+    23:00-24:00    500 m         4.31  Dairy Run 1,300-1,800 m
 
+    Projects, by stream rescued for the money (judged by the daily low)
        Project               Cost  Rescued  m per 1,000  Lowest mg/L
     1  Cut weeds            6,000  1,600 m        266.7         4.29
     2  Plant willows       24,000  2,300 m         95.8         4.29
+    3  Dairy lagoon        15,000    800 m         53.3         4.33
+    4  Town riffles         9,000    300 m         33.3         4.29
+    5  Upgrade the works  250,000      0 m            -         4.29  over budget
 
+    Pairs, by stream rescued (best 5 of 5 tried)
+       Project                         Cost  Rescued  m per 1,000  Lowest mg/L
+    1  Plant willows + Dairy lagoon  39,000  2,800 m         71.8         5.99
+    2  Plant willows + Town riffles  33,000  2,300 m         69.7         4.29
+    3  Cut weeds + Dairy lagoon      21,000  2,200 m        104.8         4.90
+    4  Cut weeds + Town riffles      15,000  1,700 m        113.3         4.29
+    5  Dairy lagoon + Town riffles   24,000    900 m         37.5         4.33
+
+    Plant willows + Cut weeds wasn't tried, as both set Meadow: weeds_percent.
     Helps most within the budget of 40,000: Plant willows + Dairy lagoon, which rescues 2,800 m for 39,000.
 
-"Rescued" is the stream whose daily low rises to the limit, less any that falls below it. A plan that takes any below it has a remark like "makes 300 m fail that passes now". Each pair that the budget covers is simulated together, since two projects may rescue the same water.
+So 2,800 m of the creek *fails*, which means that its oxygen falls below the limit, and most of that fails around dawn. Cutting weeds is the best value. The willows and the dairy lagoon together do the most that the budget allows.
 
-A plan, which is one project or a pair, *makes a cell worse* if the cell fails today and the plan lowers its daily low by 0.5 mg/L or more, with both lows taken to the nearest 0.001. Such a plan has a remark like "makes 200 m worse that fails now". A smaller fall isn't counted, even from 0.4 mg/L to 0, so look at the pick with `--with` before you buy it. Nor is a fall in another hour, or in a cell that passes today.
+To see the stream as it would be after some projects, name each one with `--with`:
 
-The pick is the affordable plan with the most metres rescued less metres made worse, and that has to be above zero. A tie goes to the cheaper plan. The tables are ordered without regard to what's made worse, so the pick may not be at the top, or among the five pairs that are listed. The last line gives both kinds of harm that it does, as in ", but makes 300 m fail that passes now and makes 200 m worse that fails now."
+    tmp/dawn examples/mill-creek.txt --with "Plant willows" --with "Dairy lagoon"
 
-It exits with 0 after a report, 1 if it refuses what the file describes or what `--with` or `--under` names, 2 for a wrong command line or an unreadable file, and 3 if output was lost.
+Now nothing fails:
+
+    With Plant willows + Dairy lagoon:
+    None of the 13,300 m falls below 5 mg/L.
+
+    Reach       Length  Failing  Lowest mg/L   Hour  Warmest °C
+    Woods      2,500 m      0 m         9.00  18:00        19.6
+    Meadow     4,000 m      0 m         6.77  06:00        22.5
+    Dairy Run  1,800 m      0 m         6.58  01:00        26.6
+    Town       5,000 m      0 m         5.99  06:00        25.3
+
+There are two other options. `--under` reports on [one of several days](#judging-several-days), and `--hours` reports on [just some hours](#checking-a-reading).
+
+The program exits with 0 after a report, and with 1 if it refuses what the file describes or what `--with` or `--under` names. It exits with 2 for a wrong command line or an unreadable file, and with 3 if its output was lost.
 
 ## Describing a stream
-Copy [examples/mill-creek.txt](examples/mill-creek.txt), and describe a hot, clear day at low flow. Each `[heading]` is followed by `key = value` lines. A comment starts at a `#` that begins a line or has a space on each side, so `Outfall #2` is a name. A space of any kind will do there and after a heading's first word, such as the no-break space in text from a mail. Sections may come in any order. A key with no default is required.
+Copy [examples/mill-creek.txt](examples/mill-creek.txt), and describe your own stream on a hot, clear day at low flow. A *reach* is a length of channel that's much the same from end to end, and an *inflow* is any water that enters one. The program cuts each reach into short *cells*, and moves their water on in *steps* of time.
 
-**To leave a section out, comment out all of its lines.** A heading that's commented out gives its lines to the section above, with no warning. If you put a `#` before just `[condition Heat wave]`, the drought above it gets the heat as well.
+Each `[heading]` is followed by `key = value` lines. A comment starts at a `#` that begins a line or has a space on each side, so `Outfall #2` is a name. A space of any kind will do there and after a heading's first word, such as the no-break space in text from a mail. Sections may come in any order. A key with no default is required.
 
 | Heading | Key | Default | Meaning |
 |-|-|-|-|
@@ -65,6 +111,21 @@ Copy [examples/mill-creek.txt](examples/mill-creek.txt), and describe a hot, cle
 Rates are at 20 °C. For a project that adds water, list an inflow with a flow of 0, and have the project raise it.
 
 If your costs run to millions, give them and the budget in thousands. "m per 1,000" has one decimal place, and could otherwise print as 0.0.
+
+**To leave a section out, comment out all of its lines.** A heading that's commented out gives its lines to the section above, with no warning. If you put a `#` before just `[condition Heat wave]` in [examples/hard-days.txt](examples/hard-days.txt), the drought above it gets the heat as well.
+
+## How projects are judged
+A *plan* is one project or a pair of them. Each pair that the budget covers is simulated together, since two projects may rescue the same water. A pair isn't tried if its projects set the same key to different values, or would together leave a reach dry.
+
+Plans are judged by each cell's *daily low*, which is its lowest oxygen at any time of day, so a good afternoon never hides a bad dawn. "Rescued" is the stream whose daily low rises to the limit, less any that falls below it. Single projects are ranked by the metres that they rescue for the money, and of two with the same value, the larger rescue is first.
+
+A plan can also do two kinds of harm, and its row has a remark for each:
+- **It can make healthy stream fail,** as in "makes 300 m fail that passes now". That's already taken off "Rescued".
+- **It can make failing stream worse,** as in "makes 200 m worse that fails now". A cell is made worse if it fails today and the plan lowers its daily low by 0.5 mg/L or more, with both lows taken to the nearest 0.001. A fall in another hour isn't counted, and nor is one in a cell that passes today.
+
+The *pick* is the plan that the report ends by naming, after "Helps most". It's the affordable plan with the most metres rescued less metres made worse, and that has to be above zero. A tie goes to the cheaper plan. The tables are ordered without regard to what's made worse, so the pick may not be at the top, or among the five pairs that are listed. The sentence that names it gives both kinds of harm that it does, as in ", but makes 300 m fail that passes now and makes 200 m worse that fails now."
+
+**A fall of less than 0.5 mg/L doesn't count as making a cell worse, even from 0.4 mg/L to 0.** So look at the pick with `--with` before you buy it.
 
 ## Judging several days
 Fish must survive every day, and the pick can turn on which day you describe. A *condition* describes another day by what differs:
@@ -129,9 +190,9 @@ The model's 5.72 is too high, so raise a rate that uses oxygen there, and try ag
 
 A cell fails in an hour if it's below the limit at any step of that hour. "Lowest mg/L" is for the reach's lowest cell at its lowest moment in those hours, so a reading from elsewhere in the reach may rightly be higher. The file should describe the day of the reading. If it has conditions, name that day with `--under`, or you'll get the worst of them all. `--hours` works with `--with` too.
 
-**With a long step, `--hours` misses the end of its last hour,** since the water is looked at only at the start of each step. With `step_s = 3600`, `19:00-21:00` sees nothing after 20:00. A weedy reach whose low in those hours was 7.77 at the default step then gave 10.86. So use a short step when you adjust the rates to fit a reading.
-
 Both times are whole hours from 00:00 to 24:00, written as in the table of hours, and the first is the earlier. `08:00-10:00` covers two hours, and not the one that begins at 10:00. The opening sentence and the tables of reaches, conditions and hours are for just those hours. "Hour" is the first of them in which the reach's lowest cell, the topmost in a tie, has its low.
+
+**With a long step, `--hours` misses the end of its last hour,** since the water is looked at only at the start of each step. With `step_s = 3600`, `19:00-21:00` sees nothing after 20:00. In Mill Creek with `cell_m = 1000`, the Meadow's low in those hours is then 11.54, against 9.92 at the default step. So use a short step when you adjust the rates to fit a reading.
 
 The whole day is still simulated, and "Warmest °C" is still the whole day's. **So is all that's said about projects,** including their "Lowest mg/L", since a good afternoon mustn't hide a bad dawn. A report may therefore find nothing failing in your hours, and still pick a plan that rescues 2,800 m.
 
@@ -143,7 +204,7 @@ Branches only join, so a stream can't split as it goes down. Each cell is well m
 - **Weeds** make oxygen in the light, and respire day and night. Shade doesn't thin them by itself, so a planting project should lower `weeds_percent` too.
 - **Waste** uses oxygen as it decays. Where oxygen runs out, respiration is served first, and the waste that goes without is carried on.
 
-It's a tool for comparing projects, and hasn't been checked against a real stream. The default rates are typical ones, so adjust them until it matches [a reading of your own](#checking-a-reading), best of all one at dawn. It has no separate ammonia, floating algae or withdrawals, and depth doesn't follow flow. Long cells blur a short dip, and all that enters a cell is mixed through the whole of it, so a spring can hide a discharge just above it. Before you decide, check the size of the cells, as follows.
+The default rates are typical ones, so adjust them until the model matches [a reading of your own](#checking-a-reading), best of all one at dawn. It has no separate ammonia, floating algae or withdrawals, and depth doesn't follow flow. Long cells blur a short dip, and all that enters a cell is mixed through the whole of it, so a spring can hide a discharge just above it. Before you decide, check the size of the cells, as follows.
 
 ## Checking the size of cells
 **In slow, weedy water, long cells can hide a failing dawn, and halving them once may not show it.** So halve `cell_m` and `step_s`, and compare each reach's "Lowest mg/L" as well as the ranking. Keep halving while any reach's low moves by more than 0.1 mg/L, even if nothing fails yet. Round each half up to a whole number.
@@ -175,7 +236,7 @@ Each rule here is proved of one part of the program, for every input on which th
 - **Steps.** Cells are refused exactly when one is dry or a step would carry more water than it holds, and no plan is simulated on such cells. Of a plan's cells, the one that's blamed for a step needs the shortest.
 - **Oxygen.** It never goes negative. Waste decays at its full rate, unless respiration leaves too little oxygen for that. What the two use is gone from the water. No other oxygen is lost, apart from rounding, except to the air or as bubbles above 70 mg/L.
 - **Mixing.** When two flows join, the warmth, waste and oxygen of the mixture are their means by flow, to within rounding. What's mixed for a cell adds up to exactly its flow.
-- **The daily cycle.** In a cell's day, each step leads to the next. That the day ends within 0.0000001 of where it began is checked for every cell on every run, so a pond that drifts more slowly than that is taken as settled.
+- **The daily cycle.** In a cell's day, each step leads to the next. Every run checks that each cell's day ends within 0.0000001 of where it began, so a pond that drifts more slowly than that is taken as settled.
 - **Lows.** An hour's low is the lowest of that hour's steps. The low for several hours, or for the day, is the lowest of their lows, and the worst hour is the first that has it.
 - **Conditions.** Each is simulated by itself, in its own weather. The tables of reaches and hours are made from each cell's lowest oxygen and highest temperature under any of them.
 - **The failing length.** It counts every cell that fails in any of the hours asked for, under any condition, and no other.
@@ -187,14 +248,33 @@ Each rule here is proved of one part of the program, for every input on which th
 - **The ranking.** It keeps every project, and never puts one that rescues stream below one that rescues less for the money. Ties in value go to the larger rescue.
 - **The pick.** Of the scored plans within the budget, it has the most metres rescued less metres made worse, and is the cheapest that does. There's a pick exactly when that figure is above zero.
 
-These are only tested:
-- **Reading** the file and the command line, and that a sound file gets a report and not a refusal.
-- **Changes.** That a project's or a condition's changes are applied, and reach the simulation. That they leave every length alone is proved.
-- **The simulation as a whole.** That's the weather and the rates, that each cell takes in the right share of the right water, that its daily cycle is found, and soon even in still water, and that the lows it's judged by come from its own day.
-- **What goes in the report.** That includes listing each hour's stretches from that hour's lows and at your limit, the rows for reaches and conditions, "Each condition alone", and that the overrides that were found and the untried pairs get their lines.
-- **Ties** that go by the file's order, and which condition and plan a refusal blames.
-- **Printing** the report and the messages, and the exit codes.
+These parts are only tested:
+- **Reading.** Tests check how the file and the command line are read, and that a sound file gets a report and not a refusal.
+- **Changes.** Tests check that a project's or a condition's changes are applied, and reach the simulation. It's proved only that they leave every length alone.
+- **The simulation as a whole.** Tests check the weather and the rates, and that each cell takes in the right share of the right water. They check that its daily cycle is found, and soon even in still water, and that the lows it's judged by come from its own day.
+- **What goes in the report.** Tests check that each hour's stretches come from that hour's lows and your limit. They check the rows for reaches and conditions, "Each condition alone", and that the overrides that were found and the untried pairs get their lines.
+- **Ties and blame.** Tests check the ties that go by the file's order, and which condition and plan a refusal blames.
+- **Printing.** Tests check the wording of the report and the messages, and the exit codes.
 
 Tests compare the simulation with published saturation values, the Streeter-Phelps sag curve, a whole stream's oxygen budget, a plain model that steps all the cells together, and for still water, one that repeats the day until it settles. They compare the printed pick, and the harm that it and each row own up to, with every plan worked out by hand, at several limits and under several conditions. They also compare each condition's figures and `--under` with files of one day each, and the stretches for `--hours` with the whole day's.
 
-That each rate is in range, that reaches and cells come in downstream order, and that each inflow is on its reach, is checked at run time.
+Every run also checks that each rate is in range, that reaches and cells come in downstream order, and that each inflow is on its reach.
+
+## Working on the program
+[NOTES.md](NOTES.md) has the rules that a change has to keep. Check a change with `stet prove --thorough`, and then `stet test --thorough --scripts`.
+
+A run begins in src/main.stet, and goes through the modules of src/ in about this order:
+
+| Job | Modules |
+|-|-|
+| Reading the file | those in reading/, beginning with `study_file` |
+| Holding what it describes | `study`, `stream`, `weather`, `projects`, `conditions` |
+| Taking the options | `choices`, `hours` |
+| Running a plan, or refusing it | `runs`, `grid`, `refusals` |
+| Simulating the water | `cycle`, `cell_days`, `rates`, `water`, and for ponds `still_water` and `balance` |
+| Finding where it fails | `lows`, `outcome`, `stretches` |
+| Judging the plans | `comparison`, `scoring`, `ranking` |
+| Writing the report | `stream_report`, `project_report` |
+| Sharing small things | `figures`, `mistake`, `money` |
+
+A module's tests are beside it, and share the samples in src/samples.tests. Tests of the whole command are in src/end_to_end/, which has a file for each subject, and the model that works out the pick by hand is in its helpers/. The scripts in test/ run this page's examples, and time a large stream and a lagoon.

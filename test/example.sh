@@ -2,8 +2,16 @@
 # Runs README.md's commands on the example file.
 set -eu
 example="$(dirname "$0")/../examples/mill-creek.txt"
+readme="$(dirname "$0")/../README.md"
+
+# README.md has to show the whole of the report in `out`, as it's printed.
+expect_shown() {
+  sed 's/^./    &/' out > shown
+  grep -xF -m 1 -A $(($(wc -l < shown) - 1)) "$(head -n 1 shown)" "$readme" | diff - shown
+}
 
 "$PROGRAM" "$example" > out
+expect_shown
 grep -qxF '2,800 m of 13,300 m falls below 5 mg/L at some time of day.' out
 sed -n '/^Projects, /,$p' out > ranking
 diff - ranking <<'END'
@@ -28,6 +36,7 @@ Helps most within the budget of 40,000: Plant willows + Dairy lagoon, which resc
 END
 
 "$PROGRAM" "$example" --with "Plant willows" --with "Dairy lagoon" > out
+expect_shown
 grep -qxF 'None of the 13,300 m falls below 5 mg/L.' out
 
 cat "$example" "$(dirname "$0")/../examples/hard-days.txt" > creek.txt
@@ -63,3 +72,12 @@ sed -n '/^Projects, /,$p' out | diff ranking -
 sed 's/decay_per_day = 0.5/decay_per_day = 0.56/' "$example" > adjusted.txt
 "$PROGRAM" adjusted.txt --hours 09:00-10:00 > out
 grep -qxF 'Dairy Run  1,800 m      0 m         5.45  09:00        26.6' out
+
+# The warning that a long step misses the end of the last hour.
+meadow_low_at_step() {
+  sed "s/^budget.*/&\ncell_m = 1000\nstep_s = $1/" "$example" > coarse.txt
+  "$PROGRAM" coarse.txt --hours 19:00-21:00 | awk '$1 == "Meadow" { print $6; exit }'
+}
+
+[ "$(meadow_low_at_step 3600)" = 11.54 ]
+[ "$(meadow_low_at_step 60)" = 9.92 ]
