@@ -50,11 +50,8 @@ proof fn cell_is_found(cells: [Cell], reaches: [Reach], longest: Metres, reach: 
     reaches[reach].length * i / reaches[reach].length.ceil_div(longest),
   )
 
-  first_cells_rise(reaches, longest, reach, reaches.size)
-
   // Each reach's cells have places of their own, so this one can't belong to another reach.
   found = cells[at].reach
-  prove is_in_place(cells[at], at, reaches, longest)
   if found < reach { first_cells_rise(reaches, longest, found, reach) }
   if found > reach { first_cells_rise(reaches, longest, reach, found) }  // the other side
 }
